@@ -1,3 +1,4 @@
+import ./column { Initial, Layer }
 import ./soil { Soil }
 
 // The twelve USDA textures, from Carsel and Parrish (1988), in cm and hours.
@@ -23,4 +24,8 @@ pub fn Texture.soil(self) -> Soil {
 // Whether a value is within this share of what's expected.
 pub fn is_close(value: F64, expected: F64, share: F64) -> Bool {
   (value - expected).abs() <= share * expected.abs()
+}
+
+pub fn Texture.layer(self, thickness: F64, initial: Initial) -> Layer {
+  Layer { thickness, soil: @soil(), initial }
 }
