@@ -72,3 +72,9 @@ pub fn Soil.at(self, head: F64) -> Moisture {
 pub fn Soil.head_at(self, saturation: F64) -> F64 {
   -(-saturation.ln() / @m()).expm1().pow(1.0 / @n) / @alpha
 }
+
+// If n is below 2, the conductivity leaves saturation with an infinite slope. A clay can lose half
+// of it in the first micrometer of suction.
+pub fn Soil.has_cusp(self) -> Bool { @n < 2.0 }
+
+pub fn Soil.is_on_cusp(self, head: F64) -> Bool { @has_cusp() and -0.1 < @alpha * head < 0.0 }
