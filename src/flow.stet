@@ -102,3 +102,11 @@ pub fn Bottom.outflow(self, cell: Cell, moisture: Moisture) -> Flow {
     :head(head) => across(inside(cell, moisture), boundary(cell, head))
   }
 }
+
+// A solve follows an outflow along a straight line, which may cross 0 where the real one stops.
+pub fn Bottom.allowed(self, outflow: F64) -> F64 {
+  match self {
+    :free_drainage | :seepage_face => max(outflow, 0.0)
+    :no_flow | :head(_) => outflow
+  }
+}

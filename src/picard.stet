@@ -1,0 +1,146 @@
+// One timestep of the Richards equation, by the modified Picard iteration of Celia, Bouloutas and
+// Zarba (1990). Each cell's gain of water over the step has to equal its inflow less its outflow,
+// with the flows taken at the end of the step.
+import ./column { Column }
+import ./flow { Bottom, Flow }
+import ./rain { Rate, Split }
+import ./relax
+import ./soil { Moisture, Positive }
+
+// A step has settled when two answers in a row agree, so it takes at least two.
+pub type Iterations = Int where it >= 2, "must be at least 2"
+
+// How little each cell has to change from one iteration to the next.
+pub data Convergence {
+  head: Positive = 0.01,  // in cm, or that much for each meter of a suction over one meter
+  water_content: Positive = 1e-5,
+  conductivity: Positive = 0.01,  // as a share of the conductivity
+  max_iterations: Iterations = 60,
+}
+
+// What a step has to meet at the two ends of the column, and for how long.
+pub data Forcing { rain: Rate, bottom: Bottom, hours: F64 }
+
+// The column at the end of a step, and the flows during it, in cm/h.
+pub data Step { column: Column, surface: Split, drainage: F64, iterations: Int }
+
+// `depth` is that of the highest cell that was still changing.
+pub type Outcome = settled(Step) | unsettled(depth: F64)
+
+pub fn solve(start: Column, forcing: Forcing, convergence: Convergence) -> Outcome {
+  var guess = copy start, iterations = 0
+  loop {
+    iterations += 1
+    proposal = propose(start, guess, forcing)
+    var restless_depth: F64? = none
+    for index, cell in start.cells {
+      change = proposal.changes[index]
+      if not change.is_finite() { return :unsettled(cell.depth) }
+
+      before = guess.moisture[index]
+      after = cell.soil.at(relax.next_head(cell, before, change))
+      if restless_depth is none and not convergence.is_met(before, after, change) {
+        restless_depth = cell.depth
+      }
+
+      guess.moisture[index] = after
+    }
+
+    if restless_depth is some(depth) {
+      if iterations >= convergence.max_iterations { return :unsettled(depth) }
+    } else if iterations >= 2 {
+      Proposal { surface, drainage, .. } = take proposal
+      return :settled(Step { column: guess, surface, drainage, iterations })
+    }
+  }
+}
+
+// This tests the change that was proposed, so that a shortened move can't pass for a settled one.
+fn Convergence.is_met(self, before: Moisture, after: Moisture, change: F64) -> Bool {
+  change.abs() <= @head * max(-after.head / 100.0, 1.0)
+    and (after.water_content - before.water_content).abs() <= @water_content
+    and (after.conductivity - before.conductivity).abs() <= @conductivity * after.conductivity
+}
+
+// The answer to one iteration's linear equations: a change for each head, and the flows at the
+// ends.
+data Proposal { changes: List<F64>, surface: Split, drainage: F64 }
+
+// What a cell and all those below it take in through its top face, if its head rises by x:
+// base + slope * x.
+data Demand { base: F64, slope: F64 }
+
+// The equations are tridiagonal. They're eliminated from the bottom up, which leaves one equation
+// at the surface. Whether the soil takes all of the rain can then be read off, with no second
+// solve.
+fn propose(start: Column, guess: Column, forcing: Forcing) -> Proposal {
+  outflows = outflows_of(guess, forcing.bottom)
+  demands = demands_of(start, guess, outflows, forcing.hours)
+
+  wet_surface = flow.from_wet_surface(guess.cells[0], guess.moisture[0])
+  wet_change = demands[0].change_for(wet_surface.rate, wet_surface.push_back)
+  intake = wet_surface.rate - wet_surface.push_back * wet_change
+  surface = Split(forcing.rain, intake)
+  var change = if surface.infiltration == intake {
+    wet_change
+  } else {
+    demands[0].change_for(surface.infiltration, 0.0)
+  }
+
+  var changes: List<F64> = [change]
+  for index in 1..demands.size {
+    inflow = outflows[index - 1]
+    change = demands[index].change_for(inflow.rate + inflow.push * change, inflow.push_back)
+    changes.push(change)
+  }
+
+  lowest = outflows[outflows.size - 1]
+  drainage = forcing.bottom.allowed(lowest.rate + lowest.push * change)
+  Proposal { changes, surface, drainage }
+}
+
+// The flow out of the bottom of each cell.
+fn outflows_of(column: Column, bottom: Bottom) -> List<Flow> {
+  Column { cells, moisture } = column
+  List.filled_by(cells.size, index => {
+    if index + 1 == cells.size { return bottom.outflow(cells[index], moisture[index]) }
+    flow.between(cells[index], moisture[index], cells[index + 1], moisture[index + 1])
+  })
+}
+
+fn demands_of(start: Column, guess: Column, outflows: [Flow], hours: F64) -> List<Demand> {
+  var demands = List<Demand>()
+  for index, cell in reverse start.cells {
+    moisture = guess.moisture[index]
+    outflow = outflows[index]
+    passed_on = match demands.last() {
+      some(below) => below.through(outflow)
+      none => Demand { base: outflow.rate, slope: outflow.push }
+    }
+
+    // A saturated column stores nothing more at any pressure, so its equations could have no single
+    // answer. A trace of capacity picks one, and has no effect once the heads stop changing.
+    trace = 1e-9 * moisture.conductivity / cell.thickness
+    gain = moisture.water_content - start.moisture[index].water_content
+    demands.push(Demand {
+      base: passed_on.base + gain * cell.thickness / hours,
+      slope: passed_on.slope + moisture.capacity * cell.thickness / hours + trace,
+    })
+  }
+
+  demands.reverse()
+  demands
+}
+
+// The same demand, as the cell above feels it through this face.
+fn Demand.through(self, face: Flow) -> Demand {
+  Demand {
+    base: (face.rate * @slope + face.push_back * @base) / (@slope + face.push_back),
+    slope: face.push * @slope / (@slope + face.push_back),
+  }
+}
+
+// The rise in head at which this demand equals a supply, which falls by `push_back` for each cm.
+fn Demand.change_for(self, supply: F64, push_back: F64) -> F64 {
+  (supply - @base) / (@slope + push_back)
+}

@@ -1,0 +1,52 @@
+import ./textures { Texture, is_close }
+
+fn settled(start: Column, rain: Rate, bottom: Bottom, hours: F64) -> Step {
+  :settled(step) = solve(start, Forcing { rain, bottom, hours }, Convergence {})
+    else panic("the step should settle")
+  step
+}
+
+test "a column at rest over a water table stays as it is" {
+  start = Column([each(Texture.all).layer(20.0, :water_table(15.0))], 1.0)
+  step = settled(start, 0.0, each(Bottom.no_flow, :head(5.0)), 1.0)
+  expect step.column == start and step.drainage == 0.0
+}
+
+test "rain at the soil's conductivity passes straight through" {
+  start = Column([each(Texture.all).layer(20.0, :head(-30.0))], 1.0)
+  rain = start.moisture[0].conductivity
+  step = settled(start, rain, :free_drainage, 1.0)
+  expect step.column.moisture.all(moisture => is_close(moisture.head, -30.0, 1e-9))
+  expect is_close(step.drainage, rain, 1e-9) and step.surface.runoff == 0.0
+}
+
+test "dry soil keeps the water that it takes in" {
+  start = Column([each(Texture.all).layer(20.0, :head(-15000.0))], 1.0)
+  step = settled(start, 1.0, :no_flow, 0.01)
+  expect step.surface.runoff == 0.0
+  expect is_close(step.column.storage() - start.storage(), 0.01, 1e-6)
+}
+
+test "a full column that can't drain sheds all of the rain" {
+  start = Column([each(Texture.all).layer(20.0, :water_table(0.0))], 1.0)
+  expect is_close(settled(start, 2.0, :no_flow, 0.01).surface.runoff, 2.0, 1e-9)
+}
+
+test "a saturated column starts to drain" {
+  start = Column([each(Texture.all).layer(20.0, :head(0.0))], 1.0)
+  step = settled(start, 0.0, :free_drainage, 0.001)
+  expect step.drainage > 0.0
+  expect is_close(start.storage() - step.column.storage(), step.drainage * 0.001, 1e-3)
+}
+
+test "a step that runs out of iterations says where it was still changing" {
+  start = Column([Texture.sand.layer(20.0, :head(-1000.0))], 1.0)
+  forcing = Forcing { rain: 10.0, bottom: :no_flow, hours: 0.1 }
+  expect solve(start, forcing, Convergence { max_iterations: 3 }) == :unsettled(0.5)
+}
+
+test "numbers that overflow never count as settled" {
+  layer = Texture.sand.layer(20.0, :head(-1e300))
+  forcing = Forcing { rain: 10.0, bottom: :no_flow, hours: 0.1 }
+  expect solve(Column([layer], 1.0), forcing, Convergence {}) is :unsettled(_)
+}
