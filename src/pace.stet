@@ -1,0 +1,41 @@
+// How long each timestep is: halved after a failure, and grown again after a success.
+import ./ticks { Span }
+
+pub data Limits { min: Span, first: Span, max: Span } where min <= first <= max
+
+pub type Pace { pub readonly limits: Limits, pub readonly planned: Span }
+  claim @limits.min <= @planned <= @limits.max
+
+pub fn Pace.new(limits: Limits) -> Pace { Pace { limits, planned: limits.first } }
+
+// The length of the next step, when something happens after `remaining`.
+pub fn Pace.length(self, remaining: Span) -> Span {
+  claim result <= remaining and result <= @limits.max
+  claim if remaining >= 2 * @planned { result == @planned }
+
+  if remaining <= @planned { return remaining }
+
+  // Two even steps are better than a full one and a sliver.
+  min(@planned, remaining.ceil_div(2))
+}
+
+// Plans half of a step that failed. Returns false if that would be too short.
+pub fn Pace.halve(edit self, failed: Span) -> Bool {
+  require failed <= @limits.max
+  claim result == (failed / 2 >= @limits.min)
+  claim @planned == if result { failed / 2 } else { old @planned }
+  claim @limits == old @limits
+
+  if failed / 2 < @limits.min { return false }
+  @planned = failed / 2
+  true
+}
+
+// Even a hard step is followed by a little growth, or a run whose steps were all hard would crawl.
+pub fn Pace.grow(edit self, iterations: Int) {
+  claim @planned > old @planned or @planned == @limits.max
+  claim @limits == old @limits
+
+  growth = if iterations <= 10 { @planned.ceil_div(4) } else { @planned.ceil_div(50) }
+  @planned = min(@planned + growth, @limits.max)
+}

@@ -1,0 +1,28 @@
+const limits = Limits { min: 10, first: 100, max: 150 }
+
+test "a step stops at the next event, and leaves no sliver before it" {
+  (remaining, length) = each((1, 1), (100, 100), (101, 51), (199, 100), (5000, 100))
+  expect Pace(limits).length(remaining) == length
+}
+
+test "failed steps are halved until they'd be too short" {
+  var pace = Pace(limits), lengths: List<Span> = [pace.length(5000)]
+  while pace.halve(pace.length(5000)) { lengths.push(pace.length(5000)) }
+  expect lengths == [100, 50, 25, 12]
+}
+
+test "a step that was cut short is halved from its own length" {
+  var pace = Pace(limits)
+  expect pace.halve(pace.length(20))
+  expect pace.length(20) == 10
+}
+
+test "steps grow quickly when they're easy, slowly when they're hard, and only up to the limit" {
+  var pace = Pace(limits)
+  pace.grow(11)
+  expect pace.planned == 102
+  pace.grow(10)
+  expect pace.planned == 128
+  pace.grow(2)
+  expect pace.planned == 150
+}
