@@ -1,0 +1,43 @@
+// Helpers for the tests that run a whole simulation.
+import ./column { Column, Layers }
+import ./flow { Bottom }
+import ./pace
+import ./picard { Convergence }
+import ./rain { Rainfall, Rate, Shower }
+import ./simulation { Setup, Simulation, Tally }
+import ./ticks { Span }
+
+pub const second = 1_000_000
+pub const minute = 60 * second
+pub const hour = 60 * minute
+
+// Rain from the start.
+pub fn storm(rate: Rate, length: Span) -> Rainfall {
+  var rainfall = Rainfall.dry()
+  expect rainfall.add(Shower { from: 0, to: length, rate })
+  rainfall
+}
+
+pub fn setup_of(
+  layers: Layers,
+  rainfall: Rainfall,
+  bottom: Bottom,
+  duration: Span,
+  cell_size: F64 = 1.0,
+) -> Setup {
+  Setup {
+    column: Column(layers, cell_size),
+    rainfall,
+    bottom,
+    duration,
+    steps: pace.Limits { min: 100, first: second, max: 10 * minute },
+    convergence: Convergence {},
+    balance_tolerance: 0.001,
+  }
+}
+
+pub fn finished(setup: Setup) -> Simulation {
+  var run = Simulation(setup), tally = Tally {}
+  run.run_until(setup.duration, edit tally)
+  run
+}

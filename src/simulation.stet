@@ -1,0 +1,128 @@
+// A run from start to end, one timestep at a time. This decides what's kept, and when to stop.
+import ./column { Column }
+import ./flow { Bottom }
+import ./ledger { Ledger }
+import ./pace { Pace }
+import ./picard { Convergence, Forcing }
+import ./rain { Rainfall }
+import ./soil { Positive }
+import ./ticks { Span, Time }
+
+pub data Setup {
+  column: Column,
+  rainfall: Rainfall,
+  bottom: Bottom,
+  duration: Span,
+  steps: pace.Limits,
+  convergence: Convergence,
+  balance_tolerance: Positive,  // in cm
+}
+
+// All that the results are drawn from.
+pub data State { time: Time, column: Column, ledger: Ledger }
+
+pub fn State.mismatch(self) -> F64 { @ledger.mismatch(@column.storage()) }
+
+pub type Status =
+  | running
+  | complete
+  | balance_drifted
+  | step_too_small(failed: Span, depth: F64)  // the last step that was tried, and where it failed
+
+pub type Simulation {
+  pub readonly setup: Setup,
+  pub readonly state: State,
+  pub readonly status: Status,
+  pace: Pace,
+}
+  claim @pace.limits == @setup.steps
+  claim if @status is :running { @state.time < @setup.duration }
+  claim if @status is :complete { @state.time == @setup.duration }
+  claim if @status is :step_too_small(failed, _) { failed / 2 < @setup.steps.min }
+
+  // A run stops for its balance exactly when that's outside the tolerance.
+  claim (@status is :balance_drifted) == not is_balanced(@state, @setup.balance_tolerance)
+
+// The change in stored water matches what entered minus what left. This is false of a NaN.
+spec fn is_balanced(state: State, tolerance: F64) -> Bool {
+  stored = state.column.storage() - state.ledger.initial_storage
+  (stored - (state.ledger.infiltration - state.ledger.drainage)).abs() <= tolerance
+}
+
+pub fn Simulation.new(take setup: Setup) -> Simulation {
+  ledger = Ledger { initial_storage: setup.column.storage() }
+  state = State { time: 0, column: setup.column, ledger }
+  Simulation { status: status_of(state, setup), pace: Pace(setup.steps), state, setup }
+}
+
+// The balance comes first, so that a run which drifts in its last step isn't complete.
+fn status_of(state: State, setup: Setup) -> Status {
+  if not (state.mismatch().abs() <= setup.balance_tolerance) { return :balance_drifted }
+  if state.time == setup.duration { :complete } else { :running }
+}
+
+// The length of the next step, which won't pass `pause`, the end of the run or a change of rain.
+fn Simulation.next_length(self, pause: Time) -> Span {
+  require @state.time < pause, @state.time < @setup.duration
+
+  end = min(pause, @setup.duration)
+  weather_change = @setup.rainfall.spell_at(@state.time).until else end
+  @pace.length(min(end, weather_change) - @state.time)
+}
+
+pub type Attempt = kept | discarded
+
+// Tries one timestep, which ends no later than `pause`.
+pub fn Simulation.attempt(edit self, pause: Time) -> Attempt {
+  proved require @status is :running, @state.time < pause
+  claim identical(@setup, old @setup)
+
+  spec tried = (old @next_length(pause))
+  claim if result is :kept {
+    @state.time == old @state.time + tried
+      and @state.time <= pause
+      and @status is not :step_too_small(_, _)
+  }
+
+  claim if result is :discarded {
+    identical(@state, old @state)
+      and if tried / 2 >= @setup.steps.min {
+        @status is :running and @next_length(pause) == tried / 2
+      } else {
+        @status is :step_too_small(failed, _) and failed == tried
+      }
+  }
+
+  length = @next_length(pause)
+  rain = @setup.rainfall.spell_at(@state.time).rate
+  forcing = Forcing { rain, bottom: @setup.bottom, hours: ticks.hours(length) }
+  match take picard.solve(@state.column, forcing, @setup.convergence) {
+    :settled(step) => {
+      @pace.grow(step.iterations)
+      @state.time += length
+      @state.ledger.record(step.surface, step.drainage, forcing.hours)
+      @state.column = step.column
+      @status = status_of(@state, @setup)
+      :kept
+    }
+    :unsettled(depth) => {
+      if not @pace.halve(length) { @status = :step_too_small(length, depth) }
+      :discarded
+    }
+  }
+}
+
+pub data Tally { kept: Int = 0, discarded: Int = 0 }
+
+// Runs until the time is `pause`, or the run is over.
+pub fn Simulation.run_until(edit self, pause: Time, edit tally: Tally) {
+  claim @status is not :running or @state.time == max(pause, old @state.time)
+  claim if old @status is not :running { identical(self, old self) }
+
+  while @status is :running and @state.time < pause {
+    match @attempt(pause) {
+      :kept => tally.kept += 1
+      :discarded => tally.discarded += 1
+    }
+  }
+}
