@@ -1,5 +1,6 @@
 // The layers of soil, and the cells that they're divided into. Lengths are in cm, and depths are
 // measured down from the surface.
+import json { Json }
 import math
 import ./soil { Fraction, Moisture, Positive, Soil }
 
@@ -17,6 +18,13 @@ pub type Initial =
 
 pub data Layer { thickness: Positive, soil: Soil, initial: Initial }
 pub type Layers = List<Layer> where it.size > 0, "needs at least one layer"
+
+Initial is Json {
+  head as "head_cm"
+  water_table as "water_table_cm"
+}
+
+Layer is Json { thickness as "thickness_cm" }
 
 // `layer` counts from 1, and `depth` is that of the cell's center.
 pub data Cell { layer: Int, soil: Soil, depth: F64, thickness: F64 }

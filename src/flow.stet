@@ -1,4 +1,5 @@
 // Darcy's law across the faces between cells. Flows are in cm/h, and are positive downward.
+import json { Json }
 import ./column { Cell }
 import ./soil { Moisture }
 
@@ -8,6 +9,8 @@ pub type Bottom =
   | no_flow
   | seepage_face  // open air, so that it only drips once it's saturated
   | head(F64)     // a fixed head, which is 0 at a water table
+
+Bottom is Json { head as "head_cm" }
 
 // The flow across a face, and how one Picard iteration expects it to respond to the heads.
 pub data Flow {

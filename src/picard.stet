@@ -1,6 +1,7 @@
 // One timestep of the Richards equation, by the modified Picard iteration of Celia, Bouloutas and
 // Zarba (1990). Each cell's gain of water over the step has to equal its inflow less its outflow,
 // with the flows taken at the end of the step.
+import json { Json }
 import ./column { Column }
 import ./flow { Bottom, Flow }
 import ./rain { Rate, Split }
@@ -17,6 +18,8 @@ pub data Convergence {
   conductivity: Positive = 0.01,  // as a share of the conductivity
   max_iterations: Iterations = 60,
 }
+
+Convergence is Json { head as "head_cm" }
 
 // What a step has to meet at the two ends of the column, and for how long.
 pub data Forcing { rain: Rate, bottom: Bottom, hours: F64 }

@@ -1,5 +1,6 @@
 // Van Genuchten's retention curve, with Mualem's conductivity. A head is a pressure in cm of water.
 // It's negative under suction, and the soil is saturated from 0 up.
+import json { Json }
 
 pub type Positive = F64 where it > 0.0, "must be above 0"
 pub type Fraction = F64 where 0.0 <= it <= 1.0, "must be from 0 to 1"
@@ -16,6 +17,11 @@ pub data Soil {
 }
   where theta_r < theta_s, "theta_r must be below theta_s",
     l > -2.0 * n / (n - 1.0), "l must be above -2n/(n-1), or drier soil would conduct better"
+
+Soil is Json {
+  alpha as "alpha_per_cm"
+  ks as "ks_cm_per_h"
+}
 
 // A point on a soil's curves.
 pub data Moisture {

@@ -1,0 +1,114 @@
+// Reads a scenario file, and refuses one that makes no physical sense.
+import json { Json }
+import math
+import ./column { Column, Layers, NonNegative }
+import ./flow { Bottom }
+import ./pace
+import ./picard { Convergence }
+import ./rain { Rainfall, Rate, Shower }
+import ./simulation { Setup }
+import ./soil { Positive }
+import ./ticks { Span, Time }
+
+pub data Scenario { setup: Setup, flows_every: Span, profiles_every: Span }
+
+// `message` starts with the place in the file.
+pub data Invalid { message: Text }
+
+// The file's own layout.
+data Document {
+  layers: Layers,
+  rain: List<Period>,
+  bottom: Bottom,
+  duration_h: Positive,
+  balance_tolerance_cm: Positive,
+  flows_every_h: Positive,
+  profiles_every_h: Positive,
+  cell_cm: Positive = 0.5,
+  timestep: Timestep = Timestep {},
+  picard: Convergence = Convergence {},
+}
+
+data Period { from_h: NonNegative, to_h: Positive, cm_per_h: Rate }
+data Timestep { min_s: Positive = 1e-4, first_s: Positive? = none, max_s: Positive = 60.0 }
+
+Document is Json
+
+pub fn parse(source: [u8]) -> Scenario {
+  document = json.decode_strict<Document>(source, accepts_non_finite: false) catch e {
+    fail Invalid { message: if e.path.is_empty() { "{e.reason}" } else { "{e.path}: {e.reason}" } }
+  }
+
+  setup = Setup {
+    column: column_of(document),
+    rainfall: rainfall_of(document.rain),
+    bottom: bottom_of(document),
+    duration: span_of("duration_h", ticks.from_hours(document.duration_h)),
+    steps: limits_of(document.timestep),
+    convergence: document.picard,
+    balance_tolerance: document.balance_tolerance_cm,
+  }
+
+  Scenario {
+    setup,
+    flows_every: span_of("flows_every_h", ticks.from_hours(document.flows_every_h)),
+    profiles_every: span_of("profiles_every_h", ticks.from_hours(document.profiles_every_h)),
+  }
+}
+
+fn invalid(field: Str, reason: Str) -> Invalid { Invalid { message: "{field}: {reason}" } }
+
+fn span_of(field: Str, time: Time?) -> Span {
+  if time is some(length) and length > 0 { return length }
+  fail invalid(field, "must be from a microsecond to a billion hours")
+}
+
+fn column_of(document: Document) -> Column {
+  Column(document.layers, document.cell_cm) catch e {
+    fail match e {
+      :too_many_cells => invalid("cell_cm", "would make more than a million cells")
+      :water_content_out_of_range(layer) => invalid(
+        "layers[{layer - 1}].initial.water_content",
+        "must be above theta_r by enough to have a finite suction, and at most theta_s",
+      )
+    }
+  }
+}
+
+fn rainfall_of(periods: [Period]) -> Rainfall {
+  var rainfall = Rainfall.dry()
+  for index, period in periods {
+    to = span_of("rain[{index}].to_h", ticks.from_hours(period.to_h))
+    from = ticks.from_hours(period.from_h) else to
+    if from >= to { fail invalid("rain[{index}]", "must start before it ends") }
+    if not rainfall.add(Shower { from, to, rate: period.cm_per_h }) {
+      fail invalid("rain[{index}]", "starts before the period above it ends")
+    }
+  }
+
+  rainfall
+}
+
+// A higher head would make a spring, and the surface only lets water in.
+fn bottom_of(document: Document) -> Bottom {
+  depth = math.sum_of(document.layers, layer => F64(layer.thickness))
+  if document.bottom is :head(head) and head > depth * (1.0 + 1e-12) {
+    fail invalid("bottom.head_cm", "would put the water table above the surface")
+  }
+
+  document.bottom
+}
+
+fn limits_of(timestep: Timestep) -> pace.Limits {
+  shortest = span_of("timestep.min_s", ticks.from_seconds(timestep.min_s))
+  longest = span_of("timestep.max_s", ticks.from_seconds(timestep.max_s))
+  if shortest > longest { fail invalid("timestep", "min_s is above max_s") }
+
+  first_s = timestep.first_s else min(max(1.0, timestep.min_s), timestep.max_s)
+  first = span_of("timestep.first_s", ticks.from_seconds(first_s))
+  if not (shortest <= first <= longest) {
+    fail invalid("timestep.first_s", "must be from min_s to max_s")
+  }
+
+  pace.Limits { min: shortest, first, max: longest }
+}
