@@ -1,0 +1,89 @@
+// The text of the results.
+import ./simulation { Simulation, State, Tally }
+import ./ticks
+
+pub const flows_header =
+  "time_h,rain_cm,infiltration_cm,runoff_cm,drainage_cm,storage_cm,mismatch_cm\n"
+
+pub const profiles_header = "time_h,depth_cm,layer,head_cm,water_content\n"
+
+// Rounds to this many significant digits.
+fn number(value: F64, digits: Int = 10) -> Text {
+  if value == 0.0 { return "0" }  // and never -0
+  (all_digits, exponent) = value.abs().decimal_digits() else return "{value}"
+  extra = max("{all_digits}".size - digits, 0)
+  unit = Int(10).pow(extra)
+  "{F64.from_decimal((all_digits + unit / 2) / unit, exponent + extra).copysign(value)}"
+}
+
+// Times get more digits, so that rows a moment apart in a long run can be told apart.
+fn time_of(state: State) -> Text { number(ticks.hours(state.time), 15) }
+
+pub fn flows_row(state: State) -> Text {
+  ledger = state.ledger
+  totals = [
+    ledger.rain,
+    ledger.infiltration,
+    ledger.runoff,
+    ledger.drainage,
+    state.column.storage(),
+  ]
+  "{time_of(state)},{totals.map(total => number(total)).join(",")},{number(state.mismatch(), 4)}\n"
+}
+
+pub fn profile_rows(state: State) -> Text {
+  time = time_of(state)
+  var rows = ""
+  for index, cell in state.column.cells {
+    moisture = state.column.moisture[index]
+    rows.add("{time},{number(cell.depth)},{cell.layer},")
+    rows.add("{number(moisture.head)},{number(moisture.water_content)}\n")
+  }
+
+  rows
+}
+
+pub const unfinished = "INCOMPLETE: the run is still going, or was interrupted.\n"
+
+// How the run ended, and why.
+fn verdict(run: Simulation) -> Text {
+  claim result.starts_with("COMPLETE") == (run.status is :complete)
+  claim result.starts_with("INCOMPLETE") == (run.status is not :complete)
+
+  reached = hours(run.state.time)
+  stopped = "INCOMPLETE: stopped at {reached} of {hours(run.setup.duration)}"
+  match run.status {
+    :running => unfinished
+    :complete => "COMPLETE: simulated {reached}.\n"
+    :balance_drifted => """
+      {stopped}, because the water balance drifted.
+      It's off by {cm(run.state.mismatch())}, and the tolerance is {cm(run.setup.balance_tolerance)}.
+      Try tighter picard tolerances, or a larger balance_tolerance_cm.
+
+      """
+    :step_too_small(failed, depth) => """
+      {stopped}, because the timestep got too small.
+      A step of {seconds(failed)} didn't settle at a depth of {cm(depth)}, and half of it is below the minimum of {seconds(run.setup.steps.min)}.
+      Try a larger picard.max_iterations, a smaller timestep.min_s or looser picard tolerances.
+
+      """
+  }
+}
+
+pub fn summary(run: Simulation, tally: Tally) -> Text {
+  ledger = run.state.ledger
+  verdict(run) + """
+    rain            {cm(ledger.rain)}
+    infiltration    {cm(ledger.infiltration)}
+    runoff          {cm(ledger.runoff)}
+    drainage        {cm(ledger.drainage)}
+    storage change  {cm(run.state.column.storage() - ledger.initial_storage)}
+    mismatch        {cm(run.state.mismatch())}
+    steps           {tally.kept} kept, {tally.discarded} discarded
+
+    """
+}
+
+fn cm(length: F64) -> Text { "{number(length, 6)} cm" }
+fn hours(time: Int) -> Text { "{number(ticks.hours(time))} h" }
+fn seconds(time: Int) -> Text { "{ticks.seconds(time)} s" }

@@ -1,0 +1,59 @@
+import ./column { Column }
+import ./ledger { Ledger }
+import ./pace
+import ./setups { hour, minute, setup_of, storm }
+import ./simulation { Setup }
+import ./textures { Texture }
+
+test number {
+  0.1 + 0.2, 10  => "0.3"
+  -0.0, 10       => "0"
+  -2.0 / 3.0, 4  => "-0.6667"
+  999.96, 4      => "1000"
+  1.23456e-20, 3 => "1.23e-20"
+  F64.nan(), 3   => "NaN"
+}
+
+test "each number goes under its own heading" {
+  layers = [Texture.loam.layer(2.0, :water_table(0.0)), Texture.clay.layer(1.0, :head(0.0))]
+  ledger = Ledger { initial_storage: 1.0, rain: 9.0, infiltration: 5.0, runoff: 4.0, drainage: 3.0 }
+  state = State { time: 90 * minute, column: Column(layers, 2.0), ledger }
+  expect flows_row(state) == "1.5,9,5,4,3,1.24,-1.76\n"
+  expect profile_rows(state) == "1.5,1,1,1,0.43\n1.5,2.5,2,0,0.38\n"
+}
+
+fn flooded() -> Setup {
+  setup_of([Texture.loam.layer(10.0, :head(0.0))], storm(3.0, hour), :free_drainage, hour)
+}
+
+fn summary_of(setup: Setup) -> Text {
+  var run = Simulation(setup), tally = Tally {}
+  run.run_until(hour, edit tally)
+  summary(run, tally)
+}
+
+test "a complete run's summary gives its totals" {
+  var setup = flooded()
+  setup.steps.first = 10 * minute
+  expect summary_of(setup) == """
+    COMPLETE: simulated 1 h.
+    rain            3 cm
+    infiltration    1.04 cm
+    runoff          1.96 cm
+    drainage        1.04 cm
+    storage change  0 cm
+    mismatch        0 cm
+    steps           6 kept, 0 discarded
+
+    """
+}
+
+test "a run whose steps got too small says where and how small" {
+  var setup = Setup { ..flooded(), column: Column([Texture.loam.layer(10.0, :head(-900.0))], 1.0) }
+  setup.steps = pace.Limits { min: 4 * minute, first: 10 * minute, max: hour }
+  setup.convergence.max_iterations = 2
+  expect summary_of(setup).lines()[..2] == [
+    "INCOMPLETE: stopped at 0 h of 1 h, because the timestep got too small.",
+    "A step of 300 s didn't settle at a depth of 0.5 cm, and half of it is below the minimum of 240 s.",
+  ]
+}
