@@ -1,0 +1,82 @@
+// The folder of results. A table only gets its proper name once the run is complete, so that one
+// which is cut short in any way, even by a kill, is marked wherever it's copied to.
+import io
+import ./report
+import ./simulation { Simulation, State, Tally }
+import ./ticks { Time }
+
+const summary_name = "summary.txt"
+
+pub table Table | final_name: Str | draft_name: Str           | header: Str {
+  flows         | "flows.csv"     | "flows.INCOMPLETE.csv"    | report.flows_header
+  profiles      | "profiles.csv"  | "profiles.INCOMPLETE.csv" | report.profiles_header
+}
+
+type Draft { file: io.File, last_time: Time? = none }
+
+pub type Results { folder: Path, flows: Draft, profiles: Draft, lock: io.Lock }
+
+// Whether a run that writes to `folder` would replace this file.
+pub fn would_replace(folder: Path, file: Path) -> Bool {
+  io.is_same_file(file, "{folder}/{summary_name}") or Table.all.any(table => {
+    io.is_same_file(file, "{folder}/{table.final_name}")
+      or io.is_same_file(file, "{folder}/{table.draft_name}")
+  })
+}
+
+// Fails with :busy if another run is writing there. An earlier run's results are withdrawn first,
+// starting with its summary, so that they can't be taken for this one's.
+pub fn Results.start(folder: Path) -> Results {
+  io.make_folders(folder)
+  lock = io.lock("{folder}/", 0s)
+  io.save("{folder}/{summary_name}", report.unfinished)
+  for table in Table.all {
+    io.remove("{folder}/{table.final_name}")
+    io.remove("{folder}/{table.draft_name}")
+  }
+
+  Results {
+    folder,
+    flows: start_draft(folder, :flows),
+    profiles: start_draft(folder, :profiles),
+    lock,
+  }
+}
+
+fn start_draft(folder: Path, table: Table) -> Draft {
+  file = io.create_new("{folder}/{table.draft_name}", none)
+  file.add(table.header)
+  Draft { file }
+}
+
+// Each time is written only once, since a run may stop just where it has already reported.
+pub fn Results.add(edit self, table: Table, state: State) {
+  edit draft = match table {
+    :flows => @flows
+    :profiles => @profiles
+  }
+
+  if draft.last_time == state.time { return }
+  draft.file.add(match table {
+    :flows => report.flows_row(state)
+    :profiles => report.profile_rows(state)
+  })
+
+  draft.last_time = state.time
+}
+
+pub fn Results.finish(self, run: Simulation, tally: Tally) {
+  claim if run.status is not :complete { io.rename never called }
+  claim before io.save(_, text) { text == report.summary(run, tally).bytes }
+
+  @flows.file.sync()
+  @profiles.file.sync()
+  if run.status is :complete {
+    for table in Table.all {
+      io.rename("{@folder}/{table.draft_name}", "{@folder}/{table.final_name}")
+    }
+  }
+
+  // This comes last, so that a summary never says more than the tables hold.
+  io.save("{@folder}/{summary_name}", report.summary(run, tally))
+}
