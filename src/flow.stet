@@ -56,13 +56,9 @@ fn Side.on_path(self, path_ks: F64) -> Side {
   Side { ..self, conductivity: @conductivity * scale, damping: @damping * scale }
 }
 
-// The upper side's share in a face's conductivity. Flow that's driven by suction takes the mean of
-// the two sides, which is the more accurate. Gravity's part takes the upper side alone, since with
-// the mean, wet soil can settle into alternately wetter and drier cells.
-fn upper_share(gradient: F64) -> F64 {
-  if gradient > 1.0 { 0.5 + 0.5 / gradient } else if gradient > 0.0 { 1.0 } else { 0.5 }
-}
-
+// Flow that's driven by suction takes the mean of the two conductivities, which is the more
+// accurate. Gravity's part, the first unit of a downward gradient, takes the upper one alone. With
+// the mean, wet soil could settle into alternately wetter and drier cells.
 fn across(above: Side, below: Side) -> Flow {
   distance = above.reach + below.reach
   gradient = 1.0 + (above.head - below.head) / distance
@@ -70,12 +66,14 @@ fn across(above: Side, below: Side) -> Flow {
   upper = above.on_path(path_ks)
   lower = below.on_path(path_ks)
 
-  share = upper_share(gradient)
-  conductivity = share * upper.conductivity + (1.0 - share) * lower.conductivity
+  mean = (upper.conductivity + lower.conductivity) / 2.0
+  by_gravity = gradient.clamp(0.0, 1.0)
+  by_suction = gradient - by_gravity
+  conductance = (if by_suction == 0.0 { upper.conductivity } else { mean }) / distance
   Flow {
-    rate: conductivity * gradient,
-    push: conductivity / distance + share * upper.damping * max(gradient, 0.0),
-    push_back: conductivity / distance,
+    rate: upper.conductivity * by_gravity + mean * by_suction,
+    push: conductance + upper.damping * (by_gravity + max(by_suction, 0.0) / 2.0),
+    push_back: conductance + lower.damping * max(-by_suction, 0.0) / 2.0,
   }
 }
 

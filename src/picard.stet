@@ -16,7 +16,10 @@ pub data Convergence {
   head: Positive = 0.01,  // in cm, or that much for each meter of a suction over one meter
   water_content: Positive = 1e-5,
   conductivity: Positive = 0.01,  // as a share of the conductivity
-  max_iterations: Iterations = 60,
+
+  // Most steps take a few. But a water table can leap through nearly saturated clay in an instant,
+  // and then it needs one for each cell that it passes, however short the step is.
+  max_iterations: Iterations = 500,
 }
 
 Convergence is Json { head as "head_cm" }

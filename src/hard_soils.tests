@@ -1,0 +1,73 @@
+// Columns on which Picard iteration is prone to stall.
+import ./flow { Bottom }
+import ./rain { Rainfall }
+import ./setups { finished, hour, minute, setup_of, storm }
+import ./simulation { Simulation, Tally }
+import ./textures { Texture, is_close }
+
+test "water rises into clay from a water table" {
+  layers = [Texture.clay.layer(30.0, :water_table(20.0))]
+  run = finished(setup_of(layers, Rainfall.dry(), :head(15.0), hour, cell_size: 0.5))
+  expect run.status == :complete and run.state.ledger.drainage < 0.0
+}
+
+test "a tight layer drains into a loose one without a struggle" {
+  layers = [Texture.silty_clay.layer(5.0, :head(-1.0)), Texture.loam.layer(30.0, :head(-1.0))]
+  setup = setup_of(layers, Rainfall.dry(), :head(0.0), 6 * hour, cell_size: 0.25)
+  var run = Simulation(setup), tally = Tally {}
+  run.run_until(6 * hour, edit tally)
+  expect run.status == :complete and tally.kept < 200 and tally.discarded < 10
+}
+
+test "a water table leaps up through nearly saturated soil" {
+  layers = [
+    Texture.silty_clay_loam.layer(40.0, :head(0.0)),
+    Texture.sandy_clay.layer(47.3, :head(0.0)),
+    Texture.loam.layer(47.3, :head(0.0)),
+  ]
+  run = finished(setup_of(layers, Rainfall.dry(), :no_flow, minute, cell_size: 0.5))
+  expect run.status == :complete
+}
+
+type Start = wilting | moist | saturated
+type Weather = drizzle | steady | flood
+type Base = free | closed | seeping | shallow_water
+
+test "any two textures get through a storm and drain after it" (
+  upper: Texture,
+  lower: Texture,
+  start: Start,
+  weather: Weather,
+  base: Base,
+) {
+  head = match start {
+    :wilting => -15000.0
+    :moist => -100.0
+    :saturated => 0.0
+  }
+
+  rain = upper.ks * match weather {
+    :drizzle => 0.1
+    :steady => 0.95
+    :flood => 5.0
+  }
+
+  bottom: Bottom = match base {
+    :free => :free_drainage
+    :closed => :no_flow
+    :seeping => :seepage_face
+    :shallow_water => :head(4.0)
+  }
+
+  layers = [upper.layer(6.0, :head(head)), lower.layer(6.0, :head(head))]
+  run = finished(setup_of(layers, storm(rain, 2 * hour), bottom, 4 * hour))
+  ledger = run.state.ledger
+  expect run.status == :complete
+  expect is_close(ledger.infiltration + ledger.runoff, 2.0 * rain, 1e-9)
+  expect ledger.drainage >= 0.0 or base == :shallow_water
+  for index, cell in run.state.column.cells {
+    moisture = run.state.column.moisture[index]
+    expect cell.soil.theta_r < moisture.water_content <= cell.soil.theta_s + 1e-15
+    expect moisture.head <= cell.depth + 0.01  // No pressure is above that of a full column.
+  }
+}
