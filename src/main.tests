@@ -1,5 +1,6 @@
 // These tests run the real main on a simulated machine.
-import server/scenarios { CommandResult, read_file, run_command, write_file }
+import server/scenarios { CommandResult, check_concurrent, read_file, run_command }
+import server/scenarios { set_disk_fault, write_file }
 
 // A saturated column under a flood, whose answers are plain: it passes 1 cm/h, and sheds the rest.
 const flood: Str = embed "../test/data/flood.json"
@@ -132,4 +133,33 @@ test "a folder that can't be made is reported" with scenarios {
   with_tool(() => {
     expect run_command("flood.json drifting.json").exit_code == 3
   })
+}
+
+test "a full disk is reported, and leaves nothing that looks complete" with scenarios {
+  with_tool(() => {
+    set_disk_fault(:full)
+    result = run_command("flood.json out")
+    expect result.exit_code == 3 and result.stdout == ""
+    expect result.stderr.starts_with("richards: couldn't write the results: ")
+    expect not has_final_tables()
+  })
+}
+
+test "whatever fails, only whole results look complete" with scenarios {
+  with_tool(() => {
+    expect run_command("flood.json whole").exit_code == 0
+    expect run_command("flood.json out").exit_code == 0
+    scenario = each("flood.json", "drifting.json")
+    simulate(() => { _ = run_command("{scenario} out") })
+
+    is_complete = (read_file("out/summary.txt") else "").starts_with("COMPLETE")
+    for name in ["flows.csv", "profiles.csv"] {
+      table = read_file("out/{name}")
+      expect table == read_file("whole/{name}") or (table is none and not is_complete)
+    }
+  })
+}
+
+test "two runs into one folder never mix their results" with scenarios {
+  with_tool(() => check_concurrent("flood.json out", "drifting.json out", busy: ["another run"]))
 }

@@ -1,0 +1,29 @@
+#!/bin/sh
+# Runs the built program on the most cells that it allows, and on a year of daily storms.
+set -eu
+
+loam='"soil": {"theta_r": 0.078, "theta_s": 0.43, "alpha_per_cm": 0.036, "n": 1.56, "ks_cm_per_h": 1.04}'
+
+# scenario THICKNESS_CM CELL_CM HOURS RAIN
+scenario() {
+  cat <<END
+{
+  "layers": [{"thickness_cm": $1, $loam, "initial": {"head_cm": -100}}],
+  "rain": [$4], "bottom": "free_drainage", "cell_cm": $2, "balance_tolerance_cm": 0.001,
+  "duration_h": $3, "flows_every_h": 1, "profiles_every_h": 240
+}
+END
+}
+
+scenario 1000000 1 0.0005 '{"from_h": 0, "to_h": 1, "cm_per_h": 2}' > deep.json
+"$PROGRAM" deep.json deep
+test "$(wc -l < deep/profiles.csv)" -eq 2000001
+
+storms=$(awk 'BEGIN {
+  for (day = 0; day < 365; day++)
+    printf "%s{\"from_h\": %d, \"to_h\": %d, \"cm_per_h\": 3}", day ? "," : "", 24 * day, 24 * day + 1
+}')
+scenario 30 1 8760 "$storms" > year.json
+"$PROGRAM" year.json year
+test "$(wc -l < year/flows.csv)" -eq 8762
+tail -n 1 year/flows.csv | grep -q '^8760,1095,'
