@@ -64,6 +64,10 @@ fn status_of(state: State, setup: Setup) -> Status {
 // The length of the next step, which won't pass `pause`, the end of the run or a change of rain.
 fn Simulation.next_length(self, pause: Time) -> Span {
   require @state.time < pause, @state.time < @setup.duration
+  claim every shower in @setup.rainfall.showers {
+    not (@state.time < shower.from < @state.time + result)
+      and not (@state.time < shower.to < @state.time + result)
+  }
 
   end = min(pause, @setup.duration)
   weather_change = @setup.rainfall.spell_at(@state.time).until else end
@@ -76,6 +80,8 @@ pub type Attempt = kept | discarded
 pub fn Simulation.attempt(edit self, pause: Time) -> Attempt {
   proved require @status is :running, @state.time < pause
   claim identical(@setup, old @setup)
+  claim if result is :kept { picard.solve returned :settled(_) }
+  claim if result is :discarded { picard.solve returned :unsettled(_) }
 
   spec tried = (old @next_length(pause))
   claim if result is :kept {
