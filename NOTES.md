@@ -17,3 +17,20 @@
 4. Results only look complete if the run reached its end with the balance inside my tolerance.
 5. All of my rain either soaks in or runs off, and neither amount is ever negative.
 6. The profiles and flows are those of the Richards equation for the soil that I described.
+
+## Other rules
+- Both tables have the start, each multiple of their interval, and the last time that was reached.
+- The step that takes the balance past the tolerance is kept, so the last row shows the drift. If
+  that's the run's final step, the run is still incomplete.
+- A step may be shorter than `min_s` in order to land on a report or a change of rain. If it fails,
+  the run stops.
+- If `first_s` is left out and 1 s isn't between `min_s` and `max_s`, the nearer of those is used.
+- Drainage is negative when water comes up from a fixed head at the bottom.
+- No water leaves by the surface, so a bottom head or a water table above the surface is refused. So
+  is a starting `head_cm` above 0, and a starting water content at or below `theta_r`.
+- Periods of rain that overlap or are out of order are refused. Rain after the end is ignored.
+- An unknown field in the scenario is refused. A refused scenario leaves earlier results untouched.
+- Times are rounded to a microsecond, and go up to a billion hours. A column has at most a million
+  cells. The spec gives neither limit.
+- A run won't write into a folder that another run is using, or over its own scenario file.
+- The tables have 10 significant digits, with 15 for times and 4 for the mismatch.
