@@ -37,3 +37,9 @@ test "a water content that the soil can't have is refused" {
 test "a mistyped cell size is refused" {
   expect Column([Texture.loam.layer(100.0, :head(-5.0))], each(1e-5, 1e-320)) fails :too_many_cells
 }
+
+test "a water content whose suction overflows is refused" {
+  var layer = Texture.clay.layer(1.0, :water_content(0.1))
+  layer.soil.n = 1.0001
+  expect Column([layer], 1.0) fails :water_content_out_of_range(1)
+}
