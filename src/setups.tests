@@ -1,9 +1,11 @@
 // Helpers for the tests that run a whole simulation.
+import json
 import ./column { Column, Layers }
 import ./flow { Bottom }
 import ./pace
 import ./picard { Convergence }
 import ./rain { Rainfall, Rate, Shower }
+import ./scenario
 import ./simulation { Setup, Simulation, Tally }
 import ./ticks { Span }
 
@@ -34,6 +36,14 @@ pub fn setup_of(
     convergence: Convergence {},
     balance_tolerance: 0.001,
   }
+}
+
+// What a scenario file gets if it sets no cell size, timestep or Picard tolerance.
+pub fn default_setup(layers: Layers, rainfall: Rainfall, bottom: Bottom, duration: Span) -> Setup {
+  rest = `"rain": [], "bottom": "no_flow", "duration_h": 1, "balance_tolerance_cm": 0.001,`
+    + `"flows_every_h": 1, "profiles_every_h": 1`
+  setup = scenario.parse("\{\"layers\": {json.encode(layers)}, {rest}}").setup
+  Setup { ..setup, rainfall, bottom, duration }
 }
 
 pub fn finished(setup: Setup) -> Simulation {

@@ -29,3 +29,8 @@ pub fn is_close(value: F64, expected: F64, share: F64) -> Bool {
 pub fn Texture.layer(self, thickness: F64, initial: Initial) -> Layer {
   Layer { thickness, soil: @soil(), initial }
 }
+
+// The same, with the conductivity cut by a factor.
+pub fn Texture.sealed_layer(self, thickness: F64, initial: Initial, cut: F64) -> Layer {
+  Layer { thickness, soil: Soil { ..@soil(), ks: @ks / cut }, initial }
+}
