@@ -1,24 +1,10 @@
 // The solver against answers that were worked out another way.
 import ./column { Layer }
+import ./model { conductivity_of, content_of }
 import ./rain { Rainfall }
 import ./setups { finished, hour, minute, setup_of, storm }
 import ./soil { Soil }
 import ./textures { Texture, is_close }
-
-// The textbook's curves, written out again so that these answers owe nothing to the solver's.
-fn saturation_of(soil: Soil, head: F64) -> F64 {
-  (1.0 + (soil.alpha * max(-head, 0.0)).pow(soil.n)).pow(1.0 / soil.n - 1.0)
-}
-
-fn content_of(soil: Soil, head: F64) -> F64 {
-  soil.theta_r + (soil.theta_s - soil.theta_r) * saturation_of(soil, head)
-}
-
-fn conductivity_of(soil: Soil, head: F64) -> F64 {
-  m = 1.0 - 1.0 / soil.n
-  saturation = saturation_of(soil, head)
-  soil.ks * saturation.sqrt() * (1.0 - (1.0 - saturation.pow(1.0 / m)).pow(m)).powi(2)
-}
 
 test "saturated layers under a flood pass what Darcy's law says" {
   layers = [Texture.loam.layer(7.0, :head(0.0)), Texture.silt.layer(3.3, :head(0.0))]

@@ -1,10 +1,13 @@
 // At the default settings, infiltration and drainage are within 5% plus 0.02 cm of the right
 // answer.
+import ./column { Layer }
+import ./flow { Bottom }
+import ./model
 import ./picard { Convergence }
 import ./rain { Rainfall }
-import ./setups { default_setup, finished, hour, storm }
+import ./setups { default_setup, finished, hour, minute, storm }
 import ./simulation { Setup }
-import ./textures { Texture }
+import ./textures { Texture, is_close }
 
 fn expect_totals(setup: Setup, infiltration: F64, drainage: F64) {
   run = finished(setup)
@@ -66,4 +69,77 @@ test "saturated soil drains through a seal at its base" {
   ]
   setup = default_setup(layers, storm(3.0, 2 * hour), :seepage_face, 2 * hour)
   expect_totals(setup, 0.2636, 0.2636)
+}
+
+test "the model gives the answers of another solver" {
+  crusted = [
+    Texture.silty_clay.layer(0.1, :head(-300.0)),
+    Texture.sandy_loam.layer(20.0, :head(-300.0)),
+  ]
+  expect is_close(model.totals_of(crusted, 3.0, :free_drainage, 2.0).infiltration, 0.615, 0.005)
+
+  dry = [Texture.clay_loam.layer(20.0, :head(-15000.0))]
+  expect is_close(model.totals_of(dry, 0.0, :head(0.0), 1.0).drainage, -0.904, 0.005)
+}
+
+table Thickness | cm: F64 {
+  film          | 0.1
+  crust         | 0.4
+  band          | 1.5
+  bed           | 5.0
+}
+
+table Wetness | head: F64 {
+  wilting     | -15000.0
+  dry         | -1000.0
+  moist       | -100.0
+  saturated   | 0.0
+}
+
+table Sealing | cut: F64 {
+  open        | 1.0
+  tight       | 10.0
+  sealed      | 100.0
+}
+
+table Weather | rain: F64 {
+  storm       | 3.0
+  cloudburst  | 10.0
+  shower      | 0.5
+  fine        | 0.0
+}
+
+table Length | minutes: Int {
+  long       | 120
+  short      | 15
+}
+
+table Base    | bottom: Bottom {
+  free        | :free_drainage
+  water_table | :head(0.0)
+  dry_subsoil | :head(-1000.0)
+  seeping     | :seepage_face
+  closed      | :no_flow
+}
+
+data Stratum { texture: Texture, thickness: Thickness, wetness: Wetness, sealing: Sealing }
+
+fn Stratum.layer(self) -> Layer {
+  @texture.sealed_layer(@thickness.cm, :head(@wetness.head), @sealing.cut)
+}
+
+test "any column gets the flows of the fine-grained model" (
+  top: Stratum,
+  middle: Stratum?,
+  lowest: Stratum?,
+  weather: Weather,
+  base: Base,
+  length: Length,
+) {
+  set_time_limit(120s)
+  layers = [some(top), middle, lowest].filter_map(stratum => stratum?.layer())
+  right = model.totals_of(layers, weather.rain, base.bottom, F64(length.minutes) / 60.0)
+  duration = length.minutes * minute
+  setup = default_setup(layers, storm(weather.rain, duration), base.bottom, duration)
+  expect_totals(setup, right.infiltration, right.drainage)
 }

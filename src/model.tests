@@ -1,0 +1,211 @@
+// A slow, fine-grained solver to judge the real one by. It shares none of its numerical code, and
+// differs in method: it has nodes on the layers' edges in place of cells, curves that are read from
+// tables, and Newton's iteration.
+import ./column { Layer }
+import ./flow { Bottom }
+import ./soil { Soil }
+
+// Each curve is a straight line between these heads, which lie 3% apart.
+const heads: List<F64> = List.filled_by(600, k => -3e4 * F64(0.97).powi(k)) + [0.0, 1e4]
+
+// An open end passes this many cm/h for each cm of head, which all but fixes that head.
+const openness = 1e5
+
+// `potential` is the integral of the conductivity over the head. `smooth` is the conductivity
+// without its last leap to saturation, and is the part that's safe to average between two nodes.
+data Curves {
+  content: List<F64> = [],
+  conductivity: List<F64> = [],
+  smooth: List<F64> = [],
+  potential: List<F64> = [],
+}
+
+// The textbook's curves, written out again so that the answers owe nothing to the solver's.
+fn saturation_of(soil: Soil, head: F64) -> F64 {
+  (1.0 + (soil.alpha * max(-head, 0.0)).pow(soil.n)).pow(1.0 / soil.n - 1.0)
+}
+
+pub fn content_of(soil: Soil, head: F64) -> F64 {
+  soil.theta_r + (soil.theta_s - soil.theta_r) * saturation_of(soil, head)
+}
+
+pub fn conductivity_of(soil: Soil, head: F64) -> F64 {
+  m = 1.0 - 1.0 / soil.n
+  saturation = saturation_of(soil, head)
+  soil.ks * saturation.sqrt() * (1.0 - (1.0 - saturation.pow(1.0 / m)).pow(m)).powi(2)
+}
+
+fn curves_of(soil: Soil) -> Curves {
+  var curves = Curves {}, potential = 0.0, last = heads[0]
+  for head in heads {
+    potential += conductivity_of(soil, (head + last) / 2.0) * (head - last)
+    curves.content.push(content_of(soil, head))
+    curves.conductivity.push(conductivity_of(soil, head))
+    curves.smooth.push(conductivity_of(soil, min(head, -0.05)))
+    curves.potential.push(potential)
+    last = head
+  }
+
+  curves
+}
+
+// A head, which lies between heads[piece] and the next.
+data Node { head: F64, piece: Int }
+
+fn node_at(head: F64) -> Node { Node { head, piece: heads.partition_point(it => it <= head) - 1 } }
+
+// A quantity, and its slope against one node's head.
+data Term { value: F64, slope: F64 }
+
+fn Node.on(self, curve: [F64]) -> Term {
+  slope = (curve[@piece + 1] - curve[@piece]) / (heads[@piece + 1] - heads[@piece])
+  Term { value: curve[@piece] + slope * (@head - heads[@piece]), slope }
+}
+
+// The soil between a node and the next.
+data Gap { layer: Int, length: F64 }
+
+data Model { curves: List<Curves>, gaps: List<Gap>, rain: F64, bottom: Bottom }
+
+// What a node holds, and its part in the flows above and below it. A gap's flow is the upper node's
+// `down` less the lower node's `up`.
+data Parts { water: Term, up: Term, down: Term }
+
+fn Term.plus(self, factor: F64, other: Term) -> Term {
+  Term { value: @value + factor * other.value, slope: @slope + factor * other.slope }
+}
+
+const nothing = Term { value: 0.0, slope: 0.0 }
+
+fn Model.parts(self, index: Int, node: Node) -> Parts {
+  overflow = if heads[node.piece] < 0.0 { nothing } else { Term { value: node.head, slope: 1.0 } }
+  var water = nothing, up = nothing, down = nothing
+  if index == 0 {
+    up = up.plus(openness, overflow)
+  } else {
+    gap = @gaps[index - 1]
+    curves = @curves[gap.layer]
+    water = water.plus(gap.length / 2.0, node.on(curves.content))
+    up = up.plus(1.0 / gap.length, node.on(curves.potential)).plus(-0.5, node.on(curves.smooth))
+  }
+
+  if @gaps.get(index) is some(gap) {
+    curves = @curves[gap.layer]
+    water = water.plus(gap.length / 2.0, node.on(curves.content))
+    down = node.on(curves.conductivity)
+      .plus(1.0 / gap.length, node.on(curves.potential))
+      .plus(-0.5, node.on(curves.smooth))
+  } else {
+    down = match @bottom {
+      :free_drainage => node.on(@curves[@curves.size - 1].conductivity)
+      :no_flow => nothing
+      :seepage_face => down.plus(openness, overflow)
+      :head(head) => Term { value: openness * (node.head - head), slope: openness }
+    }
+  }
+
+  Parts { water, up, down }
+}
+
+// How much more a node stores and sends away for each cm that its head rises.
+fn Parts.stiffness(self, hours: F64) -> F64 { @water.slope / hours + @up.slope + @down.slope }
+
+// Walks along the curves until the node stores and sends away `extra` more.
+fn Model.move(self, index: Int, edit node: Node, extra: F64, hours: F64) {
+  var left = extra
+  loop {
+    stiffness = @parts(index, node).stiffness(hours)
+    next = if extra > 0.0 { node.piece + 1 } else { node.piece - 1 }
+    edge = heads[max(next, node.piece)]
+    room = (edge - node.head) * stiffness
+    if left.abs() <= room.abs() {
+      if left != 0.0 { node.head += left / stiffness }
+      return
+    }
+
+    if not (0 <= next < heads.size - 1) { return }
+    left -= room
+    node = Node { head: edge, piece: next }
+  }
+}
+
+pub data Totals { infiltration: F64 = 0.0, drainage: F64 = 0.0 }
+data Progress { nodes: List<Node>, water: List<F64>, totals: Totals }
+
+// One backward Euler step, or two of half the length if it doesn't converge.
+fn Model.step(self, edit progress: Progress, hours: F64) {
+  var nodes = copy progress.nodes
+  last = nodes.size - 1
+  for _ in 0..40 {
+    parts = List.filled_by(nodes.size, i => @parts(i, nodes[i]))
+    var error = 0.0, changes = List<F64>(), shares = List<F64>()
+    for i, part in parts {
+      from_above = if i == 0 { @rain } else { parts[i - 1].down.value }
+      from_below = if i == last { 0.0 } else { parts[i + 1].up.value }
+      gain = (part.water.value - progress.water[i]) / hours
+      surplus = from_above - part.up.value + from_below - part.down.value - gain
+      error = max(error, surplus.abs())
+
+      (pushed, returned) = if i == 0 {
+        (0.0, 0.0)
+      } else {
+        (parts[i - 1].down.slope * changes[i - 1], parts[i - 1].down.slope * shares[i - 1])
+      }
+
+      pivot = part.stiffness(hours) * (1.0 + 1e-13) - returned
+      changes.push((surplus + pushed) / pivot)
+      shares.push(if i == last { 0.0 } else { parts[i + 1].up.slope / pivot })
+    }
+
+    if error < 1e-6 {
+      progress.totals.infiltration += (@rain - parts[0].up.value) * hours
+      progress.totals.drainage += parts[last].down.value * hours
+      progress.water = parts.map(part => part.water.value)
+      progress.nodes = nodes
+      return
+    }
+
+    for i in reverse 0..=last {
+      if i < last { changes[i] += shares[i] * changes[i + 1] }
+      @move(i, edit nodes[i], changes[i] * parts[i].stiffness(hours), hours)
+    }
+  }
+
+  expect hours > 1e-9
+  for _ in 0..2 { @step(edit progress, hours / 2.0) }
+}
+
+// Gaps grow from 0.002 cm at a layer's edges to 0.1 cm.
+fn lengths_in(thickness: F64) -> List<F64> {
+  var half = List<F64>(), total = 0.0
+  while total < thickness / 2.0 {
+    length = min(0.002 + 0.15 * total, 0.1)
+    half.push(length)
+    total += length
+  }
+
+  (half + half.reversed()).map(length => length * thickness / (2.0 * total))
+}
+
+// The totals after steady rain, on layers that each start at one head.
+pub fn totals_of(layers: [Layer], rain: F64, bottom: Bottom, hours: F64) -> Totals {
+  var model = Model { curves: [], gaps: [], rain, bottom }
+  var progress = Progress { nodes: [node_at(0.0)], water: [0.0], totals: Totals {} }
+  for index, layer in layers {
+    :head(head) = layer.initial else panic("the model needs a starting head")
+    node = node_at(head)
+    model.curves.push(curves_of(layer.soil))
+    for length in lengths_in(layer.thickness) {
+      half = node.on(model.curves[index].content).value * length / 2.0
+      progress.nodes[model.gaps.size] = node
+      progress.water[model.gaps.size] += half
+      progress.nodes.push(node)
+      progress.water.push(half)
+      model.gaps.push(Gap { layer: index, length })
+    }
+  }
+
+  // The steps start short, since the flows change fastest at first.
+  for step in 0..300 { model.step(edit progress, hours * F64(2 * step + 1) / 90000.0) }
+  progress.totals
+}
