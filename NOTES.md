@@ -31,6 +31,8 @@
 - Periods of rain that overlap or are out of order are refused. Rain after the end is ignored.
 - An unknown field in the scenario is refused. A refused scenario leaves earlier results untouched.
 - Times are rounded to a microsecond, and go up to a billion hours. A column has at most a million
-  cells. The spec gives neither limit.
+  cells of `cell_cm`, not counting the 6 to 21 finer ones that each layer gains. The spec gives
+  neither limit.
+- The profiles always end with `thickness_cm`, since every layer's cells are unequal.
 - A run won't write into a folder that another run is using, or over its own scenario file.
 - The tables have 10 significant digits, with 15 for times and 4 for the mismatch.

@@ -130,7 +130,13 @@ test "a shower's wetting front matches a plain explicit solver's" {
   run = finished(setup)
   expected = explicit_profile(layer.soil, -200.0, 0.8, 0.25)
   expect run.status == :complete and expected[0] > expected[23] + 0.05
-  for index, moisture in run.state.column.moisture {
-    expect (moisture.water_content - expected[index]).abs() < 0.001
+
+  var contents = List.filled(24, 0.0)
+  for index, cell in run.state.column.cells {
+    contents[
+      (cell.depth / 0.25).to_int_clamped(0, 23)
+    ] += run.state.column.moisture[index].water_content * cell.thickness / 0.25
   }
+
+  for index, content in contents { expect (content - expected[index]).abs() < 0.001 }
 }

@@ -4,7 +4,8 @@ import json { Json }
 import math
 import ./soil { Fraction, Moisture, Positive, Soil }
 
-// This many take about 400 MB. The limit is there to catch a mistyped cell size.
+// This many take about 400 MB. The limit is there to catch a mistyped cell size, so it leaves out
+// the few that each layer gains for its edges or for being thin.
 const max_cells = 1_000_000
 
 pub type NonNegative = F64 where it >= 0.0, "can't be negative"
@@ -35,20 +36,23 @@ pub data Column { cells: List<Cell>, moisture: List<Moisture> }
 
 pub type ColumnError = too_many_cells | water_content_out_of_range(layer: Int)
 
-// Divides each layer into equal cells that are no thicker than `cell_size`, so that no cell has two
-// soils in it.
+// Divides each layer into cells that are no thicker than `cell_size`, so that no cell has two soils
+// in it.
 pub fn Column.new(layers: Layers, cell_size: Positive) -> Column {
-  var cells = List<Cell>(), moisture = List<Moisture>(), top = 0.0
+  var cells = List<Cell>(), moisture = List<Moisture>(), top = 0.0, room = max_cells
   for index, layer in layers {
-    // Without the small allowance, rounding would give 2.1 cm eight cells of 0.3.
-    needed = max((layer.thickness / cell_size * (1.0 - 1e-12)).ceil(), 1.0)
-    count = needed.to_int(0, max_cells - cells.size) else fail ColumnError.too_many_cells
-    thickness = layer.thickness / F64(count)
-    for position in 0..count {
-      depth = top + (F64(position) + 0.5) * thickness
+    needed =
+      cells_in(layer.thickness, cell_size).to_int(0, room) else fail ColumnError.too_many_cells
+    room -= needed
+    count = max(needed, fewest_cells(cell_size))
+    full_size = layer.thickness / F64(count)
+    var above = 0.0
+    for share in shares_of(count) {
+      depth = top + (above + share / 2.0) * full_size
       head = layer.initial_head(depth) else fail ColumnError.water_content_out_of_range(index + 1)
-      cells.push(Cell { layer: index + 1, soil: layer.soil, depth, thickness })
+      cells.push(Cell { layer: index + 1, soil: layer.soil, depth, thickness: share * full_size })
       moisture.push(layer.soil.at(head))
+      above += share
     }
 
     top += layer.thickness
@@ -56,6 +60,24 @@ pub fn Column.new(layers: Layers, cell_size: Positive) -> Column {
 
   Column { cells, moisture }
 }
+
+// The thicknesses that a row of whole cells has, once those at its ends are split. The flow changes
+// most sharply at a layer's edges.
+fn shares_of(count: Int) -> List<F64> {
+  var shares: List<F64> = [0.125, 0.125, 0.25, 0.5]
+  shares.grow_by(count - 2, 1.0)
+  shares.extend([0.5, 0.25, 0.125, 0.125])
+  shares
+}
+
+// Without the small allowance, rounding would give 2.1 cm eight cells of 0.3.
+fn cells_in(thickness: F64, cell_size: F64) -> F64 {
+  max((thickness / cell_size * (1.0 - 1e-12)).ceil(), 1.0)
+}
+
+// A thin layer is divided as if it were 1 cm thick, so that a smaller cell size refines it too.
+// There's nothing to gain from more than 16.
+fn fewest_cells(cell_size: F64) -> Int { cells_in(1.0, cell_size).to_int_clamped(2, 16) }
 
 // Returns none for a water content that this soil has at no head.
 fn Layer.initial_head(self, depth: F64) -> F64? {

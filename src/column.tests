@@ -1,16 +1,58 @@
 import ./textures { Texture, is_close }
 
-test "each layer gets equal cells of its own" {
-  layers = [Texture.sand.layer(3.0, :head(-10.0)), Texture.clay.layer(0.5, :head(-20.0))]
+test "each layer gets cells of its own, which are finest at its edges" {
+  layers = [Texture.sand.layer(6.0, :head(-10.0)), Texture.clay.layer(0.5, :head(-20.0))]
   column = Column(layers, 2.0)
-  expect column.cells.map(cell => (cell.layer, cell.depth, cell.thickness))
-    == [(1, 0.75, 1.5), (1, 2.25, 1.5), (2, 3.25, 0.5)]
-  expect column.cells[2].soil == Texture.clay.soil()
-  expect column.moisture.map(moisture => moisture.head) == [-10.0, -10.0, -20.0]
+  expect column.cells[..9].map(cell => (cell.layer, cell.depth, cell.thickness)) == [
+    (1, 0.125, 0.25),
+    (1, 0.375, 0.25),
+    (1, 0.75, 0.5),
+    (1, 1.5, 1.0),
+    (1, 3.0, 2.0),
+    (1, 4.5, 1.0),
+    (1, 5.25, 0.5),
+    (1, 5.625, 0.25),
+    (1, 5.875, 0.25),
+  ]
+  expect column.cells[9..].map(cell => (cell.layer, cell.soil))
+    == List.filled(8, (2, Texture.clay.soil()))
+  expect column.moisture.map(moisture => moisture.head)
+    == List.filled(9, -10.0) + List.filled(8, -20.0)
+}
+
+type Hundredths = Int where 1 <= it <= 500
+
+test "the cells fill each layer exactly, and none is thicker than the cell size" (
+  first: Hundredths,
+  others: List<Hundredths>,
+  size: Hundredths,
+) {
+  layers = ([first] + others).map(it => Texture.loam.layer(F64(it) / 100.0, :head(-5.0)))
+  cells = Column(layers, F64(size) / 100.0).cells
+  var top = 0.0, layer_bottom = 0.0
+  for index, layer in layers {
+    for cell in cells.filter(it => it.layer == index + 1) {
+      expect 0.0 < cell.thickness <= F64(size) / 100.0 * (1.0 + 1e-12)
+      expect is_close(cell.depth, top + cell.thickness / 2.0, 1e-9)
+      top += cell.thickness
+    }
+
+    layer_bottom += layer.thickness
+    expect is_close(top, layer_bottom, 1e-9)
+  }
+}
+
+test "halving the cell size halves the cells of a thin layer too" {
+  layers = [Texture.clay.layer(each(0.1, 0.3, 1.0, 20.0), :head(-5.0))]
+  size = each(0.5, 0.25, 0.125)
+  coarse = Column(layers, size).cells.map(cell => cell.thickness)
+  fine = Column(layers, size / 2.0).cells.map(cell => cell.thickness)
+  expect fine[..4].map(thickness => 2.0 * thickness) == coarse[..4]
+  expect fine.max() == (layers[0].thickness / F64(coarse.size - 6) / 2.0)
 }
 
 test "rounding adds no cell" {
-  expect Column([Texture.loam.layer(2.1, :head(0.0))], 0.3).cells.size == 7
+  expect Column([Texture.loam.layer(2.1, :head(0.0))], 0.3).cells.size == 7 + 6
 }
 
 test "the column holds the water that it was given" {
@@ -23,7 +65,8 @@ test "the column holds the water that it was given" {
 
 test "a water table is measured from the surface, in any layer" {
   layers = [Texture.loam.layer(2.0, :head(-5.0)), Texture.loam.layer(4.0, :water_table(4.0))]
-  expect Column(layers, 2.0).moisture.map(moisture => moisture.head) == [-5.0, -1.0, 1.0]
+  expect Column(layers, 2.0).moisture.map(moisture => moisture.head)
+    == List.filled(8, -5.0) + [-1.875, -1.625, -1.25, -0.5, 0.5, 1.25, 1.625, 1.875]
 }
 
 test "a water content that the soil can't have is refused" {

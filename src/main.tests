@@ -58,16 +58,19 @@ test "a complete run writes both tables and a summary" with scenarios {
       2.5,7.5,2.5,5,2.5,0.8,0
 
       """
-    expect read_file("out/profiles.csv") == """
-      time_h,depth_cm,layer,head_cm,water_content
-      0,0.5,1,0,0.4
-      0,1.5,1,0,0.4
-      1.5,0.5,1,0,0.4
-      1.5,1.5,1,0,0.4
-      2.5,0.5,1,0,0.4
-      2.5,1.5,1,0,0.4
-
-      """
+    cells = [
+      "0.0625,1,0,0.4,0.125",
+      "0.1875,1,0,0.4,0.125",
+      "0.375,1,0,0.4,0.25",
+      "0.75,1,0,0.4,0.5",
+      "1.25,1,0,0.4,0.5",
+      "1.625,1,0,0.4,0.25",
+      "1.8125,1,0,0.4,0.125",
+      "1.9375,1,0,0.4,0.125",
+    ]
+    rows = ["0", "1.5", "2.5"].flat_map(time => cells.map(cell => "{time},{cell}\n"))
+    expect read_file("out/profiles.csv")
+      == "time_h,depth_cm,layer,head_cm,water_content,thickness_cm\n" + rows.join("")
     expect read_file("out/flows.INCOMPLETE.csv") is none
   })
 }
@@ -94,7 +97,8 @@ test "a run whose steps get too small keeps what it had, up to the last good ste
     expect result.stderr.contains("2 kept, 3 discarded")
     expect not has_final_tables()
     expect times_in("out/flows.INCOMPLETE.csv") == ["0", "1"]
-    expect times_in("out/profiles.INCOMPLETE.csv") == ["0", "0", "1", "1"]
+    expect times_in("out/profiles.INCOMPLETE.csv")
+      == List<Text>.filled(8, "0") + List<Text>.filled(8, "1")
 
     expect run_command("flood.json out").exit_code == 0
     expect read_file("out/profiles.INCOMPLETE.csv") is none

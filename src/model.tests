@@ -52,7 +52,9 @@ fn curves_of(soil: Soil) -> Curves {
 // A head, which lies between heads[piece] and the next.
 data Node { head: F64, piece: Int }
 
-fn node_at(head: F64) -> Node { Node { head, piece: heads.partition_point(it => it <= head) - 1 } }
+fn node_at(head: F64) -> Node {
+  Node { head, piece: heads.partition_point(it => it <= head) - 1 }
+}
 
 // A quantity, and its slope against one node's head.
 data Term { value: F64, slope: F64 }
@@ -206,6 +208,9 @@ pub fn totals_of(layers: [Layer], rain: F64, bottom: Bottom, hours: F64) -> Tota
   }
 
   // The steps start short, since the flows change fastest at first.
-  for step in 0..300 { model.step(edit progress, hours * F64(2 * step + 1) / 90000.0) }
+  for step in 0..300 {
+    model.step(edit progress, hours * F64(2 * step + 1) / 90000.0)
+  }
+
   progress.totals
 }

@@ -5,7 +5,7 @@ import ./ticks
 pub const flows_header =
   "time_h,rain_cm,infiltration_cm,runoff_cm,drainage_cm,storage_cm,mismatch_cm\n"
 
-pub const profiles_header = "time_h,depth_cm,layer,head_cm,water_content\n"
+pub const profiles_header = "time_h,depth_cm,layer,head_cm,water_content,thickness_cm\n"
 
 // Rounds to this many significant digits.
 fn number(value: F64, digits: Int = 10) -> Text {
@@ -37,7 +37,7 @@ pub fn profile_rows(state: State) -> Text {
   for index, cell in state.column.cells {
     moisture = state.column.moisture[index]
     rows.add("{time},{number(cell.depth)},{cell.layer},")
-    rows.add("{number(moisture.head)},{number(moisture.water_content)}\n")
+    rows.add("{number(moisture.head)},{number(moisture.water_content)},{number(cell.thickness)}\n")
   }
 
   rows

@@ -19,11 +19,19 @@ test "each number goes under its own heading" {
   ledger = Ledger { initial_storage: 1.0, rain: 9.0, infiltration: 5.0, runoff: 4.0, drainage: 3.0 }
   state = State { time: 90 * minute, column: Column(layers, 2.0), ledger }
   expect flows_row(state) == "1.5,9,5,4,3,1.24,-1.76\n"
-  expect profile_rows(state) == "1.5,1,1,1,0.43\n1.5,2.5,2,0,0.38\n"
+  rows = profile_rows(state).lines()
+  expect rows.size == 16
+  expect rows[3] == "1.5,0.75,1,0.75,0.43,0.5" and rows[11] == "1.5,2.375,2,0,0.38,0.25"
 }
 
+// It passes 1 cm/h, so that no rounding shows in the mismatch.
 fn flooded() -> Setup {
-  setup_of([Texture.loam.layer(10.0, :head(0.0))], storm(3.0, hour), :free_drainage, hour)
+  setup_of(
+    [Texture.loam.sealed_layer(10.0, :head(0.0), 1.04)],
+    storm(3.0, hour),
+    :free_drainage,
+    hour,
+  )
 }
 
 fn summary_of(setup: Setup) -> Text {
@@ -38,9 +46,9 @@ test "a complete run's summary gives its totals" {
   expect summary_of(setup) == """
     COMPLETE: simulated 1 h.
     rain            3 cm
-    infiltration    1.04 cm
-    runoff          1.96 cm
-    drainage        1.04 cm
+    infiltration    1 cm
+    runoff          2 cm
+    drainage        1 cm
     storage change  0 cm
     mismatch        0 cm
     steps           6 kept, 0 discarded
@@ -54,6 +62,6 @@ test "a run whose steps got too small says where and how small" {
   setup.convergence.max_iterations = 2
   expect summary_of(setup).lines()[..2] == [
     "INCOMPLETE: stopped at 0 h of 1 h, because the timestep got too small.",
-    "A step of 300 s didn't settle at a depth of 0.5 cm, and half of it is below the minimum of 240 s.",
+    "A step of 300 s didn't settle at a depth of 0.0625 cm, and half of it is below the minimum of 240 s.",
   ]
 }

@@ -6,11 +6,11 @@ set -eu
 cmp printed out/summary.txt
 grep -q '^COMPLETE: simulated 12 h' printed
 
-# The water in the profiles has to match the flows. Each cell is 0.5 cm thick.
+# The water in the profiles has to match the flows.
 awk -F, '
   function differs(a, b, by) { return a - b > by || b - a > by }
   FNR == 1 { next }
-  FILENAME ~ /profiles/ { water[$1] += 0.5 * $5; next }
+  FILENAME ~ /profiles/ { water[$1] += $6 * $5; next }
   differs($2, $3 + $4, 1e-8) { print "rain is missing at " $1 " h"; exit 1 }
   $1 in water {
     checked++
