@@ -98,24 +98,24 @@ test "a flood soaks into dry soil as Philip's series says" {
 
 // A slow, plain solver, which takes tiny explicit steps. It suits soil that stays unsaturated.
 fn explicit_profile(soil: Soil, initial_head: F64, rain: F64, cell_size: F64) -> List<F64> {
-  var contents = List.filled(24, content_of(soil, initial_head))
-  for tick in 0..2000 {  // an hour, with rain for the first half
+  var contents = List.filled(96, content_of(soil, initial_head))
+  for tick in 0..20000 {  // an hour, with rain for the first half
     heads = contents.map(content => {
       saturation = (content - soil.theta_r) / (soil.theta_s - soil.theta_r)
       -(saturation.pow(soil.n / (1.0 - soil.n)) - 1.0).pow(1.0 / soil.n) / soil.alpha
     })
 
     conductivities = heads.map(head => conductivity_of(soil, head))
-    var inflow = if tick < 1000 { rain } else { 0.0 }
-    for i in 0..24 {
-      outflow = if i == 23 {
+    var inflow = if tick < 10000 { rain } else { 0.0 }
+    for i in 0..96 {
+      outflow = if i == 95 {
         conductivities[i]
       } else {
         (conductivities[i] + conductivities[i + 1]) / 2.0
           * (1.0 + (heads[i] - heads[i + 1]) / cell_size)
       }
 
-      contents[i] += (inflow - outflow) / cell_size / 2000.0
+      contents[i] += (inflow - outflow) / cell_size / 20000.0
       inflow = outflow
     }
   }
@@ -128,7 +128,8 @@ test "a shower's wetting front matches a plain explicit solver's" {
   var setup = setup_of([layer], storm(0.8, 30 * minute), :free_drainage, hour, cell_size: 0.25)
   setup.steps.max = minute / 4
   run = finished(setup)
-  expected = explicit_profile(layer.soil, -200.0, 0.8, 0.25)
+  expected =
+    explicit_profile(layer.soil, -200.0, 0.8, 0.0625).chunks(4).map(four => four.sum() / 4.0)
   expect run.status == :complete and expected[0] > expected[23] + 0.05
 
   var contents = List.filled(24, 0.0)

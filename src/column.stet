@@ -2,6 +2,7 @@
 // measured down from the surface.
 import json { Json }
 import math
+import ./potential { Potential }
 import ./soil { Fraction, Moisture, Positive, Soil }
 
 // This many take about 400 MB. The limit is there to catch a mistyped cell size, so it leaves out
@@ -28,7 +29,7 @@ Initial is Json {
 Layer is Json { thickness as "thickness_cm" }
 
 // `layer` counts from 1, and `depth` is that of the cell's center.
-pub data Cell { layer: Int, soil: Soil, depth: F64, thickness: F64 }
+pub data Cell { layer: Int, soil: Soil, potential: Frozen<Potential>, depth: F64, thickness: F64 }
 
 // `moisture` is each cell's state, from the top down.
 pub data Column { cells: List<Cell>, moisture: List<Moisture> }
@@ -46,11 +47,13 @@ pub fn Column.new(layers: Layers, cell_size: Positive) -> Column {
     room -= needed
     count = max(needed, fewest_cells(cell_size))
     full_size = layer.thickness / F64(count)
+    potential = Frozen.of(Potential(layer.soil))
     var above = 0.0
     for share in shares_of(count) {
       depth = top + (above + share / 2.0) * full_size
       head = layer.initial_head(depth) else fail ColumnError.water_content_out_of_range(index + 1)
-      cells.push(Cell { layer: index + 1, soil: layer.soil, depth, thickness: share * full_size })
+      thickness = share * full_size
+      cells.push(Cell { layer: index + 1, soil: layer.soil, potential, depth, thickness })
       moisture.push(layer.soil.at(head))
       above += share
     }

@@ -87,7 +87,10 @@ fn propose(start: Column, guess: Column, forcing: Forcing) -> Proposal {
   wet_change = demands[0].change_for(wet_surface.rate, wet_surface.push_back)
   intake = wet_surface.rate - wet_surface.push_back * wet_change
   surface = Split(forcing.rain, intake)
-  var change = if surface.infiltration == intake {
+
+  // An intake below 0 means that the guess has too much pressure. The surface has to relieve it, as
+  // a closed column would otherwise keep it for ever.
+  var change = if intake <= forcing.rain {
     wet_change
   } else {
     demands[0].change_for(surface.infiltration, 0.0)

@@ -82,5 +82,3 @@ pub fn Soil.head_at(self, saturation: F64) -> F64 {
 // If n is below 2, the conductivity leaves saturation with an infinite slope. A clay can lose half
 // of it in the first micrometer of suction.
 pub fn Soil.has_cusp(self) -> Bool { @n < 2.0 }
-
-pub fn Soil.is_on_cusp(self, head: F64) -> Bool { @has_cusp() and -0.1 < @alpha * head < 0.0 }
