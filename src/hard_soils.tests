@@ -1,7 +1,8 @@
 // Columns on which Picard iteration is prone to stall.
+import ./column { Column }
 import ./flow { Bottom }
 import ./rain { Rainfall }
-import ./setups { finished, hour, minute, setup_of, storm }
+import ./setups { default_setup, finished, hour, minute, setup_of, storm }
 import ./simulation { Simulation, Tally }
 import ./textures { Texture, is_close }
 
@@ -27,6 +28,23 @@ test "a water table leaps up through nearly saturated soil" {
   ]
   run = finished(setup_of(layers, Rainfall.dry(), :no_flow, minute, cell_size: 0.5))
   expect run.status == :complete
+}
+
+test "a water table leaps up through over four meters of clay" {
+  layers = [Texture.silty_clay.layer(220.0, :head(0.0)), Texture.clay.layer(220.0, :head(0.0))]
+  expect finished(default_setup(layers, Rainfall.dry(), :no_flow, minute)).status == :complete
+}
+
+test "the last of a perched water table sinks into clay without a struggle" {
+  layers = [
+    Texture.sandy_loam.layer(5.0, :head(-15000.0)),
+    Texture.clay.layer(50.0, :head(-15000.0)),
+  ]
+  var setup = default_setup(layers, storm(10.0, 30 * minute), :free_drainage, hour)
+  setup.column = Column(layers, 0.25)
+  var run = Simulation(setup), tally = Tally {}
+  for minutes in 1..=60 { run.run_until(minutes * minute, edit tally) }
+  expect run.status == :complete and tally.discarded == 0
 }
 
 type Start = wilting | moist | saturated

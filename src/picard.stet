@@ -19,7 +19,7 @@ pub data Convergence {
 
   // Most steps take a few. But a water table can leap through nearly saturated clay in an instant,
   // and then it needs one for each cell that it passes, however short the step is.
-  max_iterations: Iterations = 500,
+  max_iterations: Iterations = 1000,
 }
 
 Convergence is Json { head as "head_cm" }
@@ -38,13 +38,14 @@ pub fn solve(start: Column, forcing: Forcing, convergence: Convergence) -> Outco
   loop {
     iterations += 1
     proposal = propose(start, guess, forcing)
+    stride = if iterations < convergence.max_iterations { relax.stride(iterations) } else { 1.0 }
     var restless_depth: F64? = none
     for index, cell in start.cells {
       change = proposal.changes[index]
       if not change.is_finite() { return :unsettled(cell.depth) }
 
       before = guess.moisture[index]
-      after = cell.soil.at(relax.next_head(cell, before, change))
+      after = cell.soil.at(relax.next_head(cell, before, stride * change))
       if restless_depth is none and not convergence.is_met(before, after, change) {
         restless_depth = cell.depth
       }
@@ -54,7 +55,7 @@ pub fn solve(start: Column, forcing: Forcing, convergence: Convergence) -> Outco
 
     if restless_depth is some(depth) {
       if iterations >= convergence.max_iterations { return :unsettled(depth) }
-    } else if iterations >= 2 {
+    } else if iterations >= 2 and stride == 1.0 {
       Proposal { surface, drainage, .. } = take proposal
       return :settled(Step { column: guess, surface, drainage, iterations })
     }

@@ -4,6 +4,13 @@
 import ./column { Cell }
 import ./soil { Moisture, Soil }
 
+// The share of its changes that an iteration makes. Where the curves turn a corner, the iteration
+// can hop between two guesses on either side of the answer, at any step length. So every twelfth
+// one stops part of the way, and the golden ratio makes that a different part each time.
+pub fn stride(iteration: Int) -> F64 {
+  if iteration % 12 == 0 { F64(iteration / 12 * 618 % 1000) / 1000.0 } else { 1.0 }
+}
+
 pub fn next_head(cell: Cell, moisture: Moisture, change: F64) -> F64 {
   head = if change > 0.0 {
     after_wetting(cell.soil, moisture, change)
