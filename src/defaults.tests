@@ -71,6 +71,13 @@ test "saturated soil drains through a seal at its base" {
   expect_totals(setup, 0.2636, 0.2636)
 }
 
+test "a cloudburst reaches the bottom of sand on time" {
+  layers = [Texture.sand.layer(12.0, :head(-30.0))]
+  setup = default_setup(layers, storm(20.0, hour), :free_drainage, 12 * minute)
+  right = model.totals_of(layers, 20.0, :free_drainage, 0.2)
+  expect_totals(setup, right.infiltration, right.drainage)
+}
+
 test "the model gives the answers of another solver" {
   crusted = [
     Texture.silty_clay.layer(0.1, :head(-300.0)),
