@@ -2,19 +2,24 @@
 // answer.
 import ./column { Layer }
 import ./flow { Bottom }
+import ./ledger { Ledger }
 import ./model
+import ./pace
 import ./picard { Convergence }
 import ./rain { Rainfall }
-import ./setups { default_setup, finished, hour, minute, storm }
-import ./simulation { Setup }
+import ./setups { default_setup, finished, hour, minute, second, storm }
+import ./simulation { Setup, Simulation, Tally }
 import ./textures { Texture, is_close }
+
+fn expect_near(ledger: Ledger, infiltration: F64, drainage: F64) {
+  expect (ledger.infiltration - infiltration).abs() <= 0.05 * infiltration.abs() + 0.02
+  expect (ledger.drainage - drainage).abs() <= 0.05 * drainage.abs() + 0.02
+}
 
 fn expect_totals(setup: Setup, infiltration: F64, drainage: F64) {
   run = finished(setup)
-  ledger = run.state.ledger
   expect run.status == :complete
-  expect (ledger.infiltration - infiltration).abs() <= 0.05 * infiltration.abs() + 0.02
-  expect (ledger.drainage - drainage).abs() <= 0.05 * drainage.abs() + 0.02
+  expect_near(run.state.ledger, infiltration, drainage)
 }
 
 fn sealed_silt_loam() -> Setup {
@@ -149,4 +154,22 @@ test "any column gets the flows of the fine-grained model" (
   duration = length.minutes * minute
   setup = default_setup(layers, storm(weather.rain, duration), base.bottom, duration)
   expect_totals(setup, right.infiltration, right.drainage)
+}
+
+test "the totals at every minute of a downpour are those of much shorter steps" (
+  texture: Texture,
+  wetness: Wetness,
+  base: Base,
+) {
+  layers = [texture.layer(10.0, :head(wetness.head))]
+  setup = default_setup(layers, storm(20.0, 20 * minute), base.bottom, 30 * minute)
+  var run = Simulation(setup), tally = Tally {}
+  var finer = Simulation(Setup { ..setup, steps: pace.Limits { ..setup.steps, max: 2 * second } })
+  for minutes in 1..=30 {
+    run.run_until(minutes * minute, edit tally)
+    finer.run_until(minutes * minute, edit tally)
+    expect_near(run.state.ledger, finer.state.ledger.infiltration, finer.state.ledger.drainage)
+  }
+
+  expect run.status == :complete and finer.status == :complete
 }
