@@ -99,3 +99,14 @@ fn Layer.initial_head(self, depth: F64) -> F64? {
 pub fn Column.storage(self) -> F64 {
   math.sum_of_pairs(@cells, @moisture, (cell, moisture) => cell.thickness * moisture.water_content)
 }
+
+// All the water that the cells have gained or lost since then, in cm.
+pub fn Column.moved_since(self, earlier: Column) -> F64 {
+  var moved = 0.0
+  for index, cell in @cells {
+    change = @moisture[index].water_content - earlier.moisture[index].water_content
+    moved += cell.thickness * change.abs()
+  }
+
+  moved
+}

@@ -1,4 +1,5 @@
-// How long each timestep is: halved after a failure, and grown again after a success.
+// How long each timestep is: halved after a failure, grown again after a success, and held back
+// while water is moving fast.
 import ./ticks { Span }
 
 pub data Limits { min: Span, first: Span, max: Span } where min <= first <= max
@@ -38,4 +39,19 @@ pub fn Pace.grow(edit self, iterations: Int) {
 
   growth = if iterations <= 10 { @planned.ceil_div(4) } else { @planned.ceil_div(50) }
   @planned = min(@planned + growth, @limits.max)
+}
+
+// The turnover, in cm/h, up to which a step may be as long as the limit allows.
+const brisk = 4.0
+
+// A step that moves much water smears the wetting front, which then drains too soon. So the longest
+// step shrinks in proportion to the turnover: all that the cells gain or lose in an hour.
+pub fn Pace.keep_up_with(edit self, turnover: F64) {
+  claim @planned <= old @planned
+  claim if turnover <= brisk { @planned == old @planned }
+  claim @limits == old @limits
+
+  if turnover > brisk {
+    @planned = (F64(@limits.max) * brisk / turnover).to_int_clamped(@limits.min, @planned)
+  }
 }

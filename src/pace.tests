@@ -26,3 +26,10 @@ test "steps grow quickly when they're easy, slowly when they're hard, and only u
   pace.grow(2)
   expect pace.planned == 150
 }
+
+test "steps are held back while water moves fast, but never below the minimum" {
+  (turnover, planned) = each((0.0, 100), (4.0, 100), (5.0, 100), (12.0, 50), (1e300, 10))
+  var pace = Pace(limits)
+  pace.keep_up_with(turnover)
+  expect pace.planned == planned
+}

@@ -105,6 +105,7 @@ pub fn Simulation.attempt(edit self, pause: Time) -> Attempt {
   match take picard.solve(@state.column, forcing, @setup.convergence) {
     :settled(step) => {
       @pace.grow(step.iterations)
+      @pace.keep_up_with(step.column.moved_since(@state.column) / forcing.hours)
       @state.time += length
       @state.ledger.record(step.surface, step.drainage, forcing.hours)
       @state.column = step.column
