@@ -138,7 +138,7 @@ data Progress { nodes: List<Node>, water: List<F64>, totals: Totals }
 fn Model.step(self, edit progress: Progress, hours: F64) {
   var nodes = copy progress.nodes
   last = nodes.size - 1
-  for _ in 0..40 {
+  for _ in 0..400 {  // A leaping water table needs an iteration for each node.
     parts = List.filled_by(nodes.size, i => @parts(i, nodes[i]))
     var error = 0.0, changes = List<F64>(), shares = List<F64>()
     for i, part in parts {
