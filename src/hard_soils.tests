@@ -1,9 +1,10 @@
 // Columns on which Picard iteration is prone to stall.
-import ./column { Column }
+import ./column { Column, Layer }
 import ./flow { Bottom }
-import ./rain { Rainfall }
+import ./rain { Rainfall, Shower }
 import ./setups { default_setup, finished, hour, minute, setup_of, storm }
 import ./simulation { Simulation, Tally }
+import ./soil { Soil }
 import ./textures { Texture, is_close }
 
 test "water rises into clay from a water table" {
@@ -45,6 +46,40 @@ test "the last of a perched water table sinks into clay without a struggle" {
   var run = Simulation(setup), tally = Tally {}
   for minutes in 1..=60 { run.run_until(minutes * minute, edit tally) }
   expect run.status == :complete and tally.discarded == 0
+}
+
+test "a soil with a sharper cusp than any clay's drains" {
+  upper = Soil { ..Texture.clay_loam.soil(), alpha: 0.01, n: 1.05 }
+  lower = Soil { ..Texture.loamy_sand.soil(), alpha: 0.5, n: 1.2 }
+  layers = [
+    Layer { thickness: 1.0, soil: upper, initial: :head(0.0) },
+    Layer { thickness: 5.0, soil: lower, initial: :head(-100.0) },
+  ]
+  expect finished(default_setup(layers, storm(3.0, hour), :head(-1000.0), hour)).status == :complete
+}
+
+test "soil that's within rounding of its residual water content wets up" {
+  soil = Soil { ..Texture.sand.soil(), alpha: 0.5, n: 8.0 }
+  layers = [Layer { thickness: 2.0, soil, initial: :head(-15000.0) }]
+  var run = Simulation(default_setup(layers, storm(3.0, hour), :free_drainage, hour))
+  for _ in 0..1000 {
+    if run.status == :running { _ = run.attempt(hour) }
+  }
+
+  expect run.status == :complete
+}
+
+test "daily rain that all but saturates the soil leaks too little to stop a run of years" {
+  var rainfall = Rainfall.dry()
+  for day in 0..3 {
+    expect rainfall.add(Shower { from: 24 * day * hour, to: (24 * day + 20) * hour, rate: 1.0 })
+  }
+
+  var setup =
+    default_setup([Texture.loam.layer(50.0, :head(-1000.0))], rainfall, :head(0.0), 72 * hour)
+  setup.steps.max = 5 * minute
+  setup.balance_tolerance = 1e-6
+  expect finished(setup).status == :complete
 }
 
 type Start = wilting | moist | saturated

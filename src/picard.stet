@@ -33,13 +33,19 @@ pub data Step { column: Column, surface: Split, drainage: F64, iterations: Int }
 // `depth` is that of the highest cell that was still changing.
 pub type Outcome = settled(Step) | unsettled(depth: F64)
 
+// An iteration leaks the water by which the curves stray from the slopes that it followed. That
+// adds up over a long run, so a settled step that leaks more than this, in cm, gets one more
+// iteration.
+const small_leak = 1e-10
+
 pub fn solve(start: Column, forcing: Forcing, convergence: Convergence) -> Outcome {
-  var guess = copy start, iterations = 0
+  var guess = copy start, iterations = 0, was_calm = false
   loop {
     iterations += 1
     proposal = propose(start, guess, forcing)
-    stride = if iterations < convergence.max_iterations { relax.stride(iterations) } else { 1.0 }
-    var restless_depth: F64? = none
+    is_last = iterations >= convergence.max_iterations
+    stride = if is_last { 1.0 } else { relax.stride(iterations) }
+    var restless_depth: F64? = none, leak = 0.0
     for index, cell in start.cells {
       change = proposal.changes[index]
       if not change.is_finite() { return :unsettled(cell.depth) }
@@ -50,15 +56,20 @@ pub fn solve(start: Column, forcing: Forcing, convergence: Convergence) -> Outco
         restless_depth = cell.depth
       }
 
+      leak += cell.thickness
+        * (after.water_content - before.water_content - before.capacity * change)
       guess.moisture[index] = after
     }
 
+    is_tight = leak.abs() <= small_leak or was_calm or is_last
     if restless_depth is some(depth) {
-      if iterations >= convergence.max_iterations { return :unsettled(depth) }
-    } else if iterations >= 2 and stride == 1.0 {
+      if is_last { return :unsettled(depth) }
+    } else if iterations >= 2 and stride == 1.0 and is_tight {
       Proposal { surface, drainage, .. } = take proposal
       return :settled(Step { column: guess, surface, drainage, iterations })
     }
+
+    was_calm = restless_depth is none
   }
 }
 
@@ -131,7 +142,9 @@ fn demands_of(start: Column, guess: Column, outflows: [Flow], hours: F64) -> Lis
     // A saturated column stores nothing more at any pressure, so its equations could have no single
     // answer. A trace of capacity picks one, and has no effect once the heads stop changing.
     trace = 1e-9 * moisture.conductivity / cell.thickness
-    gain = moisture.water_content - start.moisture[index].water_content
+
+    // In very dry soil, the water content would round this away.
+    gain = (moisture.saturation - start.moisture[index].saturation) * cell.soil.span()
     demands.push(Demand {
       base: passed_on.base + gain * cell.thickness / hours,
       slope: passed_on.slope + moisture.capacity * cell.thickness / hours + trace,
@@ -146,7 +159,7 @@ fn demands_of(start: Column, guess: Column, outflows: [Flow], hours: F64) -> Lis
 fn Demand.through(self, face: Flow) -> Demand {
   Demand {
     base: (face.rate * @slope + face.push_back * @base) / (@slope + face.push_back),
-    slope: face.push * @slope / (@slope + face.push_back),
+    slope: face.push * (@slope / (@slope + face.push_back)),  // Two cusps' product can overflow.
   }
 }
 
