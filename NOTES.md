@@ -1,14 +1,9 @@
 # Notes
 
 ## Open questions
-- **Is the "cumulative mismatch" signed?** Here it's the change in storage since the start, less
-  all that entered, plus all that left, and its size is compared with a tolerance in cm after every
-  step. So an early gain and a later loss can cancel, if neither passes the tolerance.
-- **Can water stand on the surface?** The spec counts rain that the soil can't absorb as runoff, so
-  here it runs off at once. There's no pond, and no evaporation.
-- **How plain does Picard iteration have to be?** With conductivities simply frozen, it stalls on
-  ponded loam and most finer soils. So it's damped in cells that are just short of saturation. That
-  changes how the answer is reached, and not the equations that it has to meet.
+- **Does 5% plus 0.02 cm have to hold as a front first drains from a deep column?** By then tens of
+  cm may have soaked in, and an error of 0.5% in that is more than the drainage is allowed. Here that
+  moment is a stated limit, since cells fine enough for it would slow every run (README.md, Accuracy).
 
 ## Rules that must always hold
 1. A step that fails to settle leaves no trace in my results, and is tried again at half the length.
@@ -17,8 +12,14 @@
 4. Results only look complete if the run reached its end with the balance inside my tolerance.
 5. All of my rain either soaks in or runs off, and neither amount is ever negative.
 6. The profiles and flows are those of the Richards equation for the soil that I described.
+7. Thin layers and dry soils get those flows without my tuning the grid. At the default settings,
+   infiltration and drainage are within 5% plus 0.02 cm, for the soils that README.md names.
+8. Columns of ordinary soils that finished before still finish, inside my balance tolerance.
+9. No cell is thicker than `cell_cm`, or holds two soils.
 
 ## Other rules
+- The mismatch is signed, so an early gain and a later loss can cancel.
+- Rain that the soil can't absorb runs off at once. There's no pond, and no evaporation.
 - Both tables have the start, each multiple of their interval, and the last time that was reached.
 - The step that takes the balance past the tolerance is kept, so the last row shows the drift. If
   that's the run's final step, the run is still incomplete.
@@ -33,6 +34,5 @@
 - Times are rounded to a microsecond, and go up to a billion hours. A column has at most a million
   cells of `cell_cm`, not counting the 6 to 21 finer ones that each layer gains. The spec gives
   neither limit.
-- The profiles always end with `thickness_cm`, since every layer's cells are unequal.
 - A run won't write into a folder that another run is using, or over its own scenario file.
 - The tables have 10 significant digits, with 15 for times and 4 for the mismatch.

@@ -1,6 +1,6 @@
 // At the default settings, infiltration and drainage are within 5% plus 0.02 cm of the right
 // answer.
-import ./column { Layer }
+import ./column { Column, Layer }
 import ./flow { Bottom }
 import ./ledger { Ledger }
 import ./model
@@ -46,6 +46,22 @@ test "a crust sheds most of a storm" {
   ]
   setup = default_setup(layers, storm(3.0, 2 * hour), :free_drainage, 2 * hour)
   expect_totals(setup, infiltration, 0.0)
+}
+
+test "halving the cell size and the longest step closes in on a 1 mm crust's answer" {
+  layers = [
+    Texture.silty_clay.layer(0.1, :head(-300.0)),
+    Texture.sandy_loam.layer(20.0, :head(-300.0)),
+  ]
+  [coarse, finer, finest] = [1, 2, 4].map(parts => {
+    var setup = default_setup(layers, storm(3.0, 2 * hour), :free_drainage, 2 * hour)
+    setup.column = Column(layers, 0.5 / F64(parts))
+    setup.steps.max = minute / parts
+    finished(setup).state.ledger.infiltration
+  }) else panic("there are three runs")
+
+  expect (finest - finer).abs() < (finer - coarse).abs() / 2.0
+  expect is_close(finest, 0.615, 0.001)
 }
 
 test "a buried lens holds back the water above it" {
