@@ -1,9 +1,7 @@
 # Notes
 
 ## Open questions
-- **Does 5% plus 0.02 cm have to hold as a front first drains from a deep column?** By then tens of
-  cm may have soaked in, and an error of 0.5% in that is more than the drainage is allowed. Here that
-  moment is a stated limit, since cells fine enough for it would slow every run (README.md, Accuracy).
+None.
 
 ## Rules that must always hold
 1. A step that fails to settle leaves no trace in my results, and is tried again at half the length.
@@ -13,7 +11,9 @@
 5. All of my rain either soaks in or runs off, and neither amount is ever negative.
 6. The profiles and flows are those of the Richards equation for the soil that I described.
 7. Thin layers and dry soils get those flows without my tuning the grid. At the default settings,
-   infiltration and drainage are within 5% plus 0.02 cm, for the soils that README.md names.
+   infiltration and drainage are within 5% plus 0.02 cm, for the soils that README.md names. The
+   exception is drainage just as a wetting front first drains from a deep column, which can be
+   further off (README.md, Accuracy).
 8. Columns of ordinary soils that finished before still finish, inside my balance tolerance.
 9. No cell is thicker than `cell_cm`, or holds two soils.
 
