@@ -38,15 +38,62 @@ pub type Outcome = settled(Step) | unsettled(depth: F64)
 // iteration.
 const small_leak = 1e-10
 
+// What README.md promises of each cell in a settled step. `wanted` is the change of head that the
+// equations called for. This is false of a NaN.
+spec fn is_within(tolerances: Convergence, before: Moisture, after: Moisture, wanted: F64) -> Bool {
+  meters_of_suction = -after.head / 100.0
+  wanted.abs() <= tolerances.head * max(meters_of_suction, 1.0)
+    and (after.head - before.head).abs() <= tolerances.head * max(meters_of_suction, 1.0)
+    and (after.water_content - before.water_content).abs() <= tolerances.water_content
+    and (after.conductivity - before.conductivity).abs()
+      <= tolerances.conductivity * after.conductivity
+}
+
 pub fn solve(start: Column, forcing: Forcing, convergence: Convergence) -> Outcome {
+  // Each call of `propose` is one iteration, and they all work on the step that was asked for.
+  claim propose.calls.size <= convergence.max_iterations
+  claim before propose(from, _, under) { identical(from, start) and identical(under, forcing) }
+
+  // A settled step has the last iteration's flows, and that moved no cell by more than the
+  // tolerances.
+  claim if result is :settled(step) {
+    step.iterations == propose.calls.size and step.iterations >= 2
+  }
+
+  claim if result is :settled(step) {
+    last propose(_, previous, _) returned answer
+      and identical(step.surface, answer.surface)
+      and identical(step.drainage, answer.drainage)
+      and previous.moisture.size == step.column.moisture.size
+      and answer.changes.size == step.column.moisture.size
+      and every index, after in step.column.moisture {
+        is_within(convergence, previous.moisture[index], after, answer.changes[index])
+      }
+  }
+
   var guess = copy start, iterations = 0, was_calm = false
   loop {
+    invariant iterations == propose.calls.size and iterations < convergence.max_iterations
+    invariant identical(guess.cells, start.cells)
+
     iterations += 1
+    spec previous = guess
     proposal = propose(start, guess, forcing)
     is_last = iterations >= convergence.max_iterations
     stride = if is_last { 1.0 } else { relax.stride(iterations) }
     var restless_depth: F64? = none, leak = 0.0
     for index, cell in start.cells {
+      invariant identical(guess.cells, start.cells)
+      invariant every i in index..start.cells.size {
+        identical(guess.moisture[i], previous.moisture[i])
+      }
+
+      invariant if restless_depth is none {
+        every i in 0..index {
+          is_within(convergence, previous.moisture[i], guess.moisture[i], proposal.changes[i])
+        }
+      }
+
       change = proposal.changes[index]
       if not change.is_finite() { return :unsettled(cell.depth) }
 
@@ -73,9 +120,12 @@ pub fn solve(start: Column, forcing: Forcing, convergence: Convergence) -> Outco
   }
 }
 
-// This tests the change that was proposed, so that a shortened move can't pass for a settled one.
+// This also tests the change that was proposed, so that a shortened move can't pass for a settled
+// one.
 fn Convergence.is_met(self, before: Moisture, after: Moisture, change: F64) -> Bool {
-  change.abs() <= @head * max(-after.head / 100.0, 1.0)
+  allowance = @head * max(-after.head / 100.0, 1.0)
+  change.abs() <= allowance
+    and (after.head - before.head).abs() <= allowance
     and (after.water_content - before.water_content).abs() <= @water_content
     and (after.conductivity - before.conductivity).abs() <= @conductivity * after.conductivity
 }
@@ -92,6 +142,8 @@ data Demand { base: F64, slope: F64 }
 // at the surface. Whether the soil takes all of the rain can then be read off, with no second
 // solve.
 fn propose(start: Column, guess: Column, forcing: Forcing) -> Proposal {
+  claim result.changes.size == start.cells.size
+
   outflows = outflows_of(guess, forcing.bottom)
   demands = demands_of(start, guess, outflows, forcing.hours)
 

@@ -50,3 +50,26 @@ test "numbers that overflow never count as settled" {
   forcing = Forcing { rain: 10.0, bottom: :no_flow, hours: 0.1 }
   expect solve(Column([layer], 1.0), forcing, Convergence {}) is :unsettled(_)
 }
+
+test "a step may use its very last iteration, and no more" {
+  start = Column([each(Texture.all).layer(20.0, :head(-300.0))], 1.0)
+  forcing = Forcing { rain: 1.0, bottom: :free_drainage, hours: 0.01 }
+  var limit: Iterations = 2
+  while solve(start, forcing, Convergence { max_iterations: limit }) is :unsettled(_) {
+    limit += 1
+    expect limit < 100
+  }
+
+  expect limit > 2
+  expect solve(start, forcing, Convergence { max_iterations: limit }) is :settled(step)
+    and step.iterations == limit
+}
+
+test "a cell that snaps to saturation is judged by how far it really moved" {
+  cell = Column([Texture.sand.layer(1.0, :head(0.0))], 1.0).cells[0]
+  before = cell.soil.at(-8e-9)
+  after = cell.soil.at(relax.next_head(cell, before, 2e-9))
+  expect after.head == 0.0
+  expect not Convergence { head: 3e-9 }.is_met(before, after, 2e-9)
+  expect Convergence { head: 9e-9 }.is_met(before, after, 2e-9)
+}
