@@ -71,6 +71,10 @@ pub fn solve(start: Column, forcing: Forcing, convergence: Convergence) -> Outco
       }
   }
 
+  claim if result is :settled(step) {
+    identical(step.column.cells, start.cells) and step.surface.rain == forcing.rain
+  }
+
   var guess = copy start, iterations = 0, was_calm = false
   loop {
     invariant iterations == propose.calls.size and iterations < convergence.max_iterations
@@ -143,6 +147,7 @@ data Demand { base: F64, slope: F64 }
 // solve.
 fn propose(start: Column, guess: Column, forcing: Forcing) -> Proposal {
   claim result.changes.size == start.cells.size
+  claim result.surface.rain == forcing.rain
 
   outflows = outflows_of(guess, forcing.bottom)
   demands = demands_of(start, guess, outflows, forcing.hours)

@@ -36,6 +36,8 @@ pub type Simulation {
   pace: Pace,
 }
   claim @pace.limits == @setup.steps
+  claim identical(@state.column.cells, @setup.column.cells)
+  claim identical(@state.ledger.initial_storage, @setup.column.storage())
   claim if @status is :running { @state.time < @setup.duration }
   claim if @status is :complete { @state.time == @setup.duration }
   claim if @status is :step_too_small(failed, _) { failed / 2 < @setup.steps.min }
@@ -50,6 +52,10 @@ spec fn is_balanced(state: State, tolerance: F64) -> Bool {
 }
 
 pub fn Simulation.new(take setup: Setup) -> Simulation {
+  claim identical(result.setup, old setup)
+  claim result.state.time == 0 and identical(result.state.column, result.setup.column)
+  claim identical(result.state.ledger, Ledger { initial_storage: result.setup.column.storage() })
+
   ledger = Ledger { initial_storage: setup.column.storage() }
   state = State { time: 0, column: setup.column, ledger }
   Simulation { status: status_of(state, setup), pace: Pace(setup.steps), state, setup }
@@ -74,16 +80,59 @@ fn Simulation.next_length(self, pause: Time) -> Span {
   @pace.length(min(end, weather_change) - @state.time)
 }
 
+// Whether the rain that was given for this moment is `rate`.
+spec fn is_rain_at(rainfall: Rainfall, moment: Int, rate: F64) -> Bool {
+  if rainfall.showers.any(shower => shower.from <= moment < shower.to) {
+    every shower in rainfall.showers {
+      if shower.from <= moment < shower.to { rate == shower.rate }
+    }
+  } else {
+    rate == 0.0
+  }
+}
+
+// Whether `after` has this step's column, and each total has grown by this step's flow.
+spec fn is_outcome(before: State, step: picard.Step, hours: F64, after: State) -> Bool {
+  (was, now) = (before.ledger, after.ledger)
+  identical(after.column, step.column)
+    and identical(now.initial_storage, was.initial_storage)
+    and identical(now.rain, was.rain + step.surface.rain * hours)
+    and identical(now.infiltration, was.infiltration + step.surface.infiltration * hours)
+    and identical(now.runoff, was.runoff + step.surface.runoff * hours)
+    and identical(now.drainage, was.drainage + step.drainage * hours)
+}
+
 pub type Attempt = kept | discarded
 
 // Tries one timestep, which ends no later than `pause`.
 pub fn Simulation.attempt(edit self, pause: Time) -> Attempt {
   proved require @status is :running, @state.time < pause
   claim identical(@setup, old @setup)
+  claim picard.solve.calls.size == 1
   claim if result is :kept { picard.solve returned :settled(_) }
   claim if result is :discarded { picard.solve returned :unsettled(_) }
 
   spec tried = (old @next_length(pause))
+  spec hours = F64(tried) / 3.6e9
+
+  // The step starts from the last one that was kept, under the conditions that the user gave.
+  claim before picard.solve(start, given, tolerances) {
+    identical(start, old @state.column)
+      and identical(tolerances, old @setup.convergence)
+      and identical(given.bottom, old @setup.bottom)
+      and given.hours == hours
+      and every moment in (old @state.time)..(old @state.time) + tried {
+        is_rain_at(old @setup.rainfall, moment, given.rain)
+      }
+  }
+
+  // What's kept is that step's answer.
+  claim if result is :kept {
+    last picard.solve(_, given, _) returned :settled(answer)
+      and answer.surface.rain == given.rain
+      and is_outcome(old @state, answer, hours, @state)
+  }
+
   claim if result is :kept {
     @state.time == old @state.time + tried
       and @state.time <= pause
@@ -123,6 +172,7 @@ pub data Tally { kept: Int = 0, discarded: Int = 0 }
 
 // Runs until the time is `pause`, or the run is over.
 pub fn Simulation.run_until(edit self, pause: Time, edit tally: Tally) {
+  claim identical(@setup, old @setup)
   claim @status is not :running or @state.time == max(pause, old @state.time)
   claim if old @status is not :running { identical(self, old self) }
 
