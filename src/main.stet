@@ -57,6 +57,11 @@ fn simulate_into(folder: Path, take plan: Scenario) -> (Simulation, Tally) {
 }
 
 fn execute(options: Options) -> Exit {
+  // What's simulated is the scenario that was read.
+  claim before Simulation.new(setup) {
+    last scenario.parse returned given and identical(setup, given.setup)
+  }
+
   plan = read_scenario(options)
   folder = options.folder.path()
   (run, tally) = {

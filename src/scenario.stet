@@ -39,6 +39,32 @@ pub fn parse(source: [u8]) -> Scenario {
     fail Invalid { message: if e.path.is_empty() { "{e.reason}" } else { "{e.path}: {e.reason}" } }
   }
 
+  scenario_of(document)
+}
+
+// A shower is its period, with the times rounded to a microsecond.
+spec fn is_shower_of(period: Period, shower: Shower) -> Bool {
+  ticks.from_hours(period.from_h) == shower.from
+    and ticks.from_hours(period.to_h) == shower.to
+    and period.cm_per_h == shower.rate
+}
+
+fn scenario_of(document: Document) -> Scenario {
+  claim if succeeds {
+    identical(result.setup.bottom, document.bottom)
+      and identical(result.setup.convergence, document.picard)
+      and result.setup.balance_tolerance == document.balance_tolerance_cm
+      and result.setup.duration == ticks.from_hours(document.duration_h)
+      and result.setup.steps.min == ticks.from_seconds(document.timestep.min_s)
+  }
+
+  claim if succeeds {
+    result.setup.rainfall.showers.size == document.rain.size
+      and every index, period in document.rain {
+        is_shower_of(period, result.setup.rainfall.showers[index])
+      }
+  }
+
   setup = Setup {
     column: column_of(document),
     rainfall: rainfall_of(document.rain),
@@ -78,6 +104,9 @@ fn column_of(document: Document) -> Column {
 fn rainfall_of(periods: [Period]) -> Rainfall {
   var rainfall = Rainfall.dry()
   for index, period in periods {
+    invariant rainfall.showers.size == index
+    invariant every i in 0..index { is_shower_of(periods[i], rainfall.showers[i]) }
+
     to = span_of("rain[{index}].to_h", ticks.from_hours(period.to_h))
     from = ticks.from_hours(period.from_h) else to
     if from >= to { fail invalid("rain[{index}]", "must start before it ends") }
