@@ -1,19 +1,49 @@
 // The water that has crossed the column's two ends since the start, in cm.
 import ./rain { Split }
 
-pub data Ledger {
-  initial_storage: F64,
-  rain: F64 = 0.0,
-  infiltration: F64 = 0.0,
-  runoff: F64 = 0.0,
-  drainage: F64 = 0.0,  // less any that has come up from below
+part proofs/ledger
+
+pub type Ledger {
+  pub readonly initial_storage: F64,
+  pub readonly rain: F64 = 0.0,
+  pub readonly infiltration: F64 = 0.0,
+  pub readonly runoff: F64 = 0.0,
+  pub readonly drainage: F64 = 0.0,  // less any that has come up from below
+  pub readonly steps: Size = 0,      // how many these add up, which limits their rounding
+}
+  claim 0.0 <= @infiltration <= @rain
+  claim 0.0 <= @runoff <= @rain
+  claim adds_up(@infiltration, @runoff, @rain, @steps)
+
+// All of the rain has soaked in or run off, except for each step's rounding. The limits are the
+// proof's, and are far beyond any real run.
+spec fn adds_up(infiltration: F64, runoff: F64, rain: F64, steps: Int) -> Bool {
+  if rain <= 1e30 and 0 <= steps <= 1_000_000_000_000 {
+    (infiltration + runoff - rain).abs() <= F64(steps) * 1e-14 * max(rain, 1.0)
+  }
 }
 
-pub fn Ledger.record(edit self, surface: Split, drainage: F64, hours: F64) {
+pub fn Ledger.new(initial_storage: F64) -> Ledger {
+  claim result.rain == 0.0 and result.drainage == 0.0 and result.steps == 0
+
+  Ledger { initial_storage }
+}
+
+// The length of a step, which is from a microsecond to a billion hours.
+pub type Hours = F64 where 1e-10 <= it <= 1e9
+
+pub fn Ledger.record(edit self, surface: Split, drainage: F64, hours: Hours) {
+  claim @rain >= old @rain and @infiltration >= old @infiltration and @runoff >= old @runoff
+
+  proof part_stays_within(@infiltration, @rain, surface.infiltration, surface.rain, hours)
+  proof part_stays_within(@runoff, @rain, surface.runoff, surface.rain, hours)
+  proof still_adds_up(self, surface, hours)
+
   @rain += surface.rain * hours
   @infiltration += surface.infiltration * hours
   @runoff += surface.runoff * hours
   @drainage += drainage * hours
+  @steps += 1
 }
 
 // The water that has appeared from nowhere, which is negative if some has been lost. `storage` has
@@ -23,11 +53,18 @@ pub fn Ledger.mismatch(self, storage: F64) -> F64 {
 }
 
 test "the mismatch is the change in storage that the flows don't explain" {
-  var ledger = Ledger { initial_storage: 10.0 }
+  var ledger = Ledger(10.0)
   ledger.record(Split(4.0, 3.0), 1.0, 0.5)
   ledger.record(Split(0.0, 3.0), -0.25, 1.0)
-  expect ledger
-    == Ledger { initial_storage: 10.0, rain: 2.0, infiltration: 1.5, runoff: 0.5, drainage: 0.25 }
+  expect ledger == Ledger {
+    initial_storage: 10.0,
+    rain: 2.0,
+    infiltration: 1.5,
+    runoff: 0.5,
+    drainage: 0.25,
+    steps: 2,
+  }
+
   expect ledger.mismatch(11.25) == 0.0
   expect ledger.mismatch(11.0) == -0.25
 }

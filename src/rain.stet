@@ -50,7 +50,7 @@ pub fn Rainfall.spell_at(self, time: Time) -> Spell {
 // Rain, divided into what soaks in and what runs off.
 pub type Split { pub readonly rain: Rate, pub readonly infiltration: F64, pub readonly runoff: F64 }
   claim 0.0 <= @infiltration <= @rain
-  claim @runoff == @rain - @infiltration and @runoff >= 0.0
+  claim @runoff == @rain - @infiltration and 0.0 <= @runoff <= @rain
 
 // `intake` is the most that the soil can absorb.
 pub fn Split.new(rain: Rate, intake: F64) -> Split {

@@ -1,6 +1,7 @@
 import ./column { Column }
 import ./ledger { Ledger }
 import ./pace
+import ./rain { Split }
 import ./setups { hour, minute, setup_of, storm }
 import ./simulation { Setup }
 import ./textures { Texture }
@@ -16,7 +17,8 @@ test number {
 
 test "each number goes under its own heading" {
   layers = [Texture.loam.layer(2.0, :water_table(0.0)), Texture.clay.layer(1.0, :head(0.0))]
-  ledger = Ledger { initial_storage: 1.0, rain: 9.0, infiltration: 5.0, runoff: 4.0, drainage: 3.0 }
+  var ledger = Ledger(1.0)
+  ledger.record(Split(9.0, 5.0), 3.0, 1.0)
   state = State { time: 90 * minute, column: Column(layers, 2.0), ledger }
   expect flows_row(state) == "1.5,9,5,4,3,1.24,-1.76\n"
   rows = profile_rows(state).lines()

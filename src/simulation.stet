@@ -54,9 +54,9 @@ spec fn is_balanced(state: State, tolerance: F64) -> Bool {
 pub fn Simulation.new(take setup: Setup) -> Simulation {
   claim identical(result.setup, old setup)
   claim result.state.time == 0 and identical(result.state.column, result.setup.column)
-  claim identical(result.state.ledger, Ledger { initial_storage: result.setup.column.storage() })
+  claim identical(result.state.ledger, Ledger(result.setup.column.storage()))
 
-  ledger = Ledger { initial_storage: setup.column.storage() }
+  ledger = Ledger(setup.column.storage())
   state = State { time: 0, column: setup.column, ledger }
   Simulation { status: status_of(state, setup), pace: Pace(setup.steps), state, setup }
 }
@@ -100,6 +100,7 @@ spec fn is_outcome(before: State, step: picard.Step, hours: F64, after: State) -
     and identical(now.infiltration, was.infiltration + step.surface.infiltration * hours)
     and identical(now.runoff, was.runoff + step.surface.runoff * hours)
     and identical(now.drainage, was.drainage + step.drainage * hours)
+    and now.steps == was.steps + 1
 }
 
 pub type Attempt = kept | discarded
@@ -175,6 +176,12 @@ pub fn Simulation.run_until(edit self, pause: Time, edit tally: Tally) {
   claim identical(@setup, old @setup)
   claim @status is not :running or @state.time == max(pause, old @state.time)
   claim if old @status is not :running { identical(self, old self) }
+  claim tally.kept - old tally.kept == @state.ledger.steps - old @state.ledger.steps
+
+  // No amount is negative from one report to the next.
+  claim @state.ledger.rain >= old @state.ledger.rain
+  claim @state.ledger.infiltration >= old @state.ledger.infiltration
+  claim @state.ledger.runoff >= old @state.ledger.runoff
 
   while @status is :running and @state.time < pause {
     match @attempt(pause) {
