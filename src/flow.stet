@@ -167,10 +167,24 @@ pub fn Bottom.outflow(self, cell: Cell, moisture: Moisture) -> Flow {
   }
 }
 
+// Whether this much water may leave by this bottom, where less than 0 is water that comes in. A NaN
+// is left to the water balance, which stops the run.
+pub spec fn Bottom.may_pass(self, drainage: F64) -> Bool {
+  match self {
+    :no_flow => drainage == 0.0
+    :free_drainage | :seepage_face => not (drainage < 0.0)
+    :head(_) => true
+  }
+}
+
 // A solve follows an outflow along a straight line, which may cross 0 where the real one stops.
 pub fn Bottom.allowed(self, outflow: F64) -> F64 {
+  claim @may_pass(result)
+  claim if @may_pass(outflow) and not outflow.is_nan() { result == outflow }
+
   match self {
     :free_drainage | :seepage_face => max(outflow, 0.0)
-    :no_flow | :head(_) => outflow
+    :no_flow => 0.0
+    :head(_) => outflow
   }
 }

@@ -34,6 +34,8 @@ pub type Hours = F64 where 1e-10 <= it <= 1e9
 
 pub fn Ledger.record(edit self, surface: Split, drainage: F64, hours: Hours) {
   claim @rain >= old @rain and @infiltration >= old @infiltration and @runoff >= old @runoff
+  claim if drainage == 0.0 and old @drainage == 0.0 { @drainage == 0.0 }
+  claim if not (drainage < 0.0) { @drainage >= old @drainage or @drainage.is_nan() }
 
   proof part_stays_within(@infiltration, @rain, surface.infiltration, surface.rain, hours)
   proof part_stays_within(@runoff, @rain, surface.runoff, surface.rain, hours)
@@ -49,6 +51,8 @@ pub fn Ledger.record(edit self, surface: Split, drainage: F64, hours: Hours) {
 // The water that has appeared from nowhere, which is negative if some has been lost. `storage` has
 // to be measured from the column, and never worked out from these totals.
 pub fn Ledger.mismatch(self, storage: F64) -> F64 {
+  claim if @drainage.is_nan() { result.is_nan() }
+
   (storage - @initial_storage) - (@infiltration - @drainage)
 }
 

@@ -75,6 +75,8 @@ pub fn solve(start: Column, forcing: Forcing, convergence: Convergence) -> Outco
     identical(step.column.cells, start.cells) and step.surface.rain == forcing.rain
   }
 
+  claim if result is :settled(step) { forcing.bottom.may_pass(step.drainage) }
+
   var guess = copy start, iterations = 0, was_calm = false
   loop {
     invariant iterations == propose.calls.size and iterations < convergence.max_iterations
@@ -148,6 +150,7 @@ data Demand { base: F64, slope: F64 }
 fn propose(start: Column, guess: Column, forcing: Forcing) -> Proposal {
   claim result.changes.size == start.cells.size
   claim result.surface.rain == forcing.rain
+  claim forcing.bottom.may_pass(result.drainage)
 
   outflows = outflows_of(guess, forcing.bottom)
   demands = demands_of(start, guess, outflows, forcing.hours)

@@ -42,6 +42,10 @@ pub type Simulation {
   claim if @status is :complete { @state.time == @setup.duration }
   claim if @status is :step_too_small(failed, _) { failed / 2 < @setup.steps.min }
 
+  // A closed bottom passes nothing, and a free or seeping one never feeds the column.
+  claim @setup.bottom.may_pass(@state.ledger.drainage)
+  claim @status is :balance_drifted or not @state.ledger.drainage.is_nan()
+
   // A run stops for its balance exactly when that's outside the tolerance.
   claim (@status is :balance_drifted) == not is_balanced(@state, @setup.balance_tolerance)
 
@@ -63,6 +67,8 @@ pub fn Simulation.new(take setup: Setup) -> Simulation {
 
 // The balance comes first, so that a run which drifts in its last step isn't complete.
 fn status_of(state: State, setup: Setup) -> Status {
+  claim if state.ledger.drainage.is_nan() { result is :balance_drifted }
+
   if not (state.mismatch().abs() <= setup.balance_tolerance) { return :balance_drifted }
   if state.time == setup.duration { :complete } else { :running }
 }
@@ -103,6 +109,14 @@ spec fn is_outcome(before: State, step: picard.Step, hours: F64, after: State) -
     and now.steps == was.steps + 1
 }
 
+// No amount is negative between two moments of a run, except what comes up from a fixed head.
+spec fn is_later(now: Ledger, was: Ledger, bottom: Bottom) -> Bool {
+  now.rain >= was.rain
+    and now.infiltration >= was.infiltration
+    and now.runoff >= was.runoff
+    and (bottom is :head(_) or now.drainage >= was.drainage or now.drainage.is_nan())
+}
+
 pub type Attempt = kept | discarded
 
 // Tries one timestep, which ends no later than `pause`.
@@ -139,6 +153,8 @@ pub fn Simulation.attempt(edit self, pause: Time) -> Attempt {
       and @state.time <= pause
       and @status is not :step_too_small(_, _)
   }
+
+  claim is_later(@state.ledger, old @state.ledger, @setup.bottom)
 
   claim if result is :discarded {
     identical(@state, old @state)
@@ -177,11 +193,7 @@ pub fn Simulation.run_until(edit self, pause: Time, edit tally: Tally) {
   claim @status is not :running or @state.time == max(pause, old @state.time)
   claim if old @status is not :running { identical(self, old self) }
   claim tally.kept - old tally.kept == @state.ledger.steps - old @state.ledger.steps
-
-  // No amount is negative from one report to the next.
-  claim @state.ledger.rain >= old @state.ledger.rain
-  claim @state.ledger.infiltration >= old @state.ledger.infiltration
-  claim @state.ledger.runoff >= old @state.ledger.runoff
+  claim is_later(@state.ledger, old @state.ledger, @setup.bottom)
 
   while @status is :running and @state.time < pause {
     match @attempt(pause) {
