@@ -32,16 +32,42 @@ Layer is Json { thickness as "thickness_cm" }
 pub data Cell { layer: Int, soil: Soil, potential: Frozen<Potential>, depth: F64, thickness: F64 }
 
 // `moisture` is each cell's state, from the top down.
-pub data Column { cells: List<Cell>, moisture: List<Moisture> }
+pub type Column { pub readonly cells: List<Cell>, pub readonly moisture: List<Moisture> }
   where cells.size > 0, moisture.size == cells.size
+  claim every index, cell in @cells { is_on_curves(cell.soil, @moisture[index]) }
+
+// The moisture is what this soil has at that head.
+spec fn is_on_curves(soil: Soil, moisture: Moisture) -> Bool {
+  identical(moisture, soil.at(moisture.head))
+    and not (moisture.water_content < soil.theta_r or moisture.water_content > soil.theta_s)
+}
+
+// Every water content is a number from theta_r to theta_s.
+pub spec fn Column.is_in_range(self) -> Bool {
+  every index, cell in @cells {
+    cell.soil.theta_r <= @moisture[index].water_content <= cell.soil.theta_s
+  }
+}
 
 pub type ColumnError = too_many_cells | water_content_out_of_range(layer: Int)
+
+spec fn has_its_layers_soil(cell: Cell, layers: [Layer]) -> Bool {
+  1 <= cell.layer <= layers.size and identical(cell.soil, layers[cell.layer - 1].soil)
+}
 
 // Divides each layer into cells that are no thicker than `cell_size`, so that no cell has two soils
 // in it.
 pub fn Column.new(layers: Layers, cell_size: Positive) -> Column {
+  claim if succeeds {
+    every cell in result.cells { has_its_layers_soil(cell, layers) }
+  }
+
   var cells = List<Cell>(), moisture = List<Moisture>(), top = 0.0, room = max_cells
   for index, layer in layers {
+    invariant moisture.size == cells.size
+    invariant every i, cell in cells { is_on_curves(cell.soil, moisture[i]) }
+    invariant every cell in cells { has_its_layers_soil(cell, layers) }
+
     needed =
       cells_in(layer.thickness, cell_size).to_int(0, room) else fail ColumnError.too_many_cells
     room -= needed
@@ -50,6 +76,10 @@ pub fn Column.new(layers: Layers, cell_size: Positive) -> Column {
     potential = Frozen.of(Potential(layer.soil))
     var above = 0.0
     for share in shares_of(count) {
+      invariant moisture.size == cells.size
+      invariant every i, cell in cells { is_on_curves(cell.soil, moisture[i]) }
+      invariant every cell in cells { has_its_layers_soil(cell, layers) }
+
       depth = top + (above + share / 2.0) * full_size
       head = layer.initial_head(depth) else fail ColumnError.water_content_out_of_range(index + 1)
       thickness = share * full_size
@@ -93,6 +123,19 @@ fn Layer.initial_head(self, depth: F64) -> F64? {
       if head.is_finite() { head } else { none }
     }
   }
+}
+
+// Returns the cell's new moisture.
+pub fn Column.set_head(edit self, index: Size, head: F64) -> Moisture {
+  require index < @cells.size
+  claim identical(@cells, old @cells) and identical(result.head, head)
+  claim every i, moisture in @moisture {
+    identical(moisture, if i == index { result } else { (old @moisture)[i] })
+  }
+
+  moisture = @cells[index].soil.at(head)
+  @moisture[index] = moisture
+  moisture
 }
 
 // All the water in the column, in cm.

@@ -120,7 +120,7 @@ test "any two textures get through a storm and drain after it" (
   expect ledger.drainage >= 0.0 or base == :shallow_water
   for index, cell in run.state.column.cells {
     moisture = run.state.column.moisture[index]
-    expect cell.soil.theta_r < moisture.water_content <= cell.soil.theta_s + 1e-15
+    expect cell.soil.theta_r < moisture.water_content <= cell.soil.theta_s
     expect moisture.head <= cell.depth + 0.01  // No pressure is above that of a full column.
   }
 }

@@ -77,6 +77,8 @@ pub fn solve(start: Column, forcing: Forcing, convergence: Convergence) -> Outco
 
   claim if result is :settled(step) { forcing.bottom.may_pass(step.drainage) }
 
+  claim if result is :settled(step) { step.column.is_in_range() }
+
   var guess = copy start, iterations = 0, was_calm = false
   loop {
     invariant iterations == propose.calls.size and iterations < convergence.max_iterations
@@ -104,14 +106,13 @@ pub fn solve(start: Column, forcing: Forcing, convergence: Convergence) -> Outco
       if not change.is_finite() { return :unsettled(cell.depth) }
 
       before = guess.moisture[index]
-      after = cell.soil.at(relax.next_head(cell, before, stride * change))
+      after = guess.set_head(index, relax.next_head(cell, before, stride * change))
       if restless_depth is none and not convergence.is_met(before, after, change) {
         restless_depth = cell.depth
       }
 
       leak += cell.thickness
         * (after.water_content - before.water_content - before.capacity * change)
-      guess.moisture[index] = after
     }
 
     is_tight = leak.abs() <= small_leak or was_calm or is_last

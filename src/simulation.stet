@@ -42,6 +42,8 @@ pub type Simulation {
   claim if @status is :complete { @state.time == @setup.duration }
   claim if @status is :step_too_small(failed, _) { failed / 2 < @setup.steps.min }
 
+  claim if @state.time > 0 { @state.column.is_in_range() }
+
   // A closed bottom passes nothing, and a free or seeping one never feeds the column.
   claim @setup.bottom.may_pass(@state.ledger.drainage)
   claim @status is :balance_drifted or not @state.ledger.drainage.is_nan()

@@ -39,6 +39,9 @@ fn Soil.m(self) -> F64 { 1.0 - 1.0 / @n }
 pub fn Soil.span(self) -> F64 { @theta_s - @theta_r }
 
 pub fn Soil.at(self, head: F64) -> Moisture {
+  claim identical(result.head, head)
+  claim @theta_r <= result.water_content <= @theta_s or result.water_content.is_nan()
+
   if head >= 0.0 {
     return Moisture {
       head,
@@ -60,6 +63,9 @@ pub fn Soil.at(self, head: F64) -> Moisture {
   open_pores = -(-m * (1.0 / power).log1p()).expm1()  // 1 - (1 - saturation^(1/m))^m
   conductivity = @ks * (@l * log_saturation).exp() * open_pores * open_pores
 
+  // Rounding can take this sum just past theta_s.
+  water_content = (@theta_r + @span() * saturation).clamp(@theta_r, @theta_s)
+
   // These are the slopes of the logarithms of the saturation and of open_pores.
   saturation_rate = (@n - 1.0) / (1.0 + 1.0 / power) / suction
   pore_rate = (@n - 1.0) / (1.0 + power) * (1.0 - open_pores) / open_pores / suction
@@ -67,7 +73,7 @@ pub fn Soil.at(self, head: F64) -> Moisture {
   Moisture {
     head,
     saturation,
-    water_content: @theta_r + @span() * saturation,
+    water_content,
     capacity: @span() * saturation * saturation_rate,
     conductivity,
     conductivity_slope: conductivity * (@l * saturation_rate + 2.0 * pore_rate),

@@ -40,3 +40,8 @@ test "soil under pressure is saturated" {
 test "oven-dry sand still conducts a little" {
   expect 0.0 < Texture.sand.soil().at(-1e7).conductivity < 1e-30
 }
+
+test "rounding never takes nearly saturated soil past theta_s" {
+  soil = Soil { ..Texture.sand.soil(), theta_r: 0.03 }
+  expect soil.at(-1e-7).water_content == 0.43
+}
