@@ -8,6 +8,17 @@ import ./scenario { Scenario }
 import ./simulation { Simulation, Tally }
 import ./ticks { Span, Time }
 
+// A table only gets its proper name by a rename, and only `finish` makes one.
+claim never uses io.rename except [Results.finish]
+
+claim never uses files except [
+  io.read,
+  results.would_replace,
+  Results.start,
+  Results.add,
+  Results.finish,
+]
+
 // Simulates rain soaking through a column of layered soil.
 data Options {
   scenario: cli.File,  // a JSON file that describes the soil, the rain and the tolerances
@@ -39,6 +50,10 @@ fn next_multiple(time: Time, interval: Span) -> Int { (time / interval + 1) * in
 
 // Both tables get the start, each multiple of their interval, and the last time that was reached.
 fn simulate_into(folder: Path, take plan: Scenario) -> (Simulation, Tally) {
+  claim if succeeds {
+    result.0.status is not :running and last Results.finish(run: result.0) returned _
+  }
+
   Scenario { setup, flows_every, profiles_every } = take plan
   var output = Results.start(folder), run = Simulation(setup), tally = Tally {}
   loop {
@@ -60,6 +75,12 @@ fn execute(options: Options) -> Exit {
   // What's simulated is the scenario that was read.
   claim before Simulation.new(setup) {
     last scenario.parse returned given and identical(setup, given.setup)
+  }
+
+  // The exit code says whether it was complete.
+  claim if succeeds {
+    last simulate_into returned (ended, _)
+      and result.code == if ended.status is :complete { 0 } else { 1 }
   }
 
   plan = read_scenario(options)
