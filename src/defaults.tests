@@ -1,15 +1,16 @@
 // At the default settings, infiltration and drainage are within 5% plus 0.02 cm of the right
 // answer.
-import ./column { Column, Layer }
+import ./column { Column, Layer, Layers }
 import ./flow { Bottom }
 import ./ledger { Ledger }
-import ./model
+import ./model { Detail, Point, Snapshot, Spell }
 import ./pace
 import ./picard { Convergence }
 import ./rain { Rainfall }
 import ./setups { default_setup, finished, hour, minute, second, storm }
 import ./simulation { Setup, Simulation, Tally }
 import ./textures { Texture, is_close }
+import ./ticks { Time }
 
 fn expect_near(ledger: Ledger, infiltration: F64, drainage: F64) {
   expect (ledger.infiltration - infiltration).abs() <= 0.05 * infiltration.abs() + 0.02
@@ -156,7 +157,76 @@ fn Stratum.layer(self) -> Layer {
   @texture.sealed_layer(@thickness.cm, :head(@wetness.head), @sealing.cut)
 }
 
-test "any column gets the flows of the fine-grained model" (
+// What the model has at this depth, along a straight line between two of a layer's nodes.
+fn point_at(profile: [Point], depth: F64) -> Point {
+  index = profile.partition_point(point => point.depth <= depth)
+  (above, below) = (profile[index - 1], profile[index])
+  share = (depth - above.depth) / (below.depth - above.depth)
+  Point {
+    depth,
+    head: above.head + share * (below.head - above.head),
+    content: above.content + share * (below.content - above.content),
+  }
+}
+
+// A cell at a sharp front is far off if the front is a moment early. So this adds up the water by
+// which each cell is off, and sets that against all that the cells have gained or lost.
+fn expect_profile(column: Column, start: Column, right: Snapshot) {
+  var misplaced = 0.0, moved = 0.0
+  for index, cell in column.cells {
+    content = [-0.375, -0.125, 0.125, 0.375].sum(offset => {
+      point_at(right.profiles[cell.layer - 1], cell.depth + offset * cell.thickness).content / 4.0
+    })
+
+    misplaced += cell.thickness * (column.moisture[index].water_content - content).abs()
+    moved += cell.thickness * (start.moisture[index].water_content - content).abs()
+  }
+
+  expect misplaced <= min(0.05 * moved + 0.02, 0.1)
+}
+
+// Water content says nothing of the head in saturated soil. A water table can leap, so this looks
+// where the model's pressure has held steady.
+fn expect_pressures(column: Column, earlier: Snapshot, right: Snapshot) {
+  for index, cell in column.cells {
+    was = point_at(earlier.profiles[cell.layer - 1], cell.depth).head
+    head = point_at(right.profiles[cell.layer - 1], cell.depth).head
+    if head > 0.0 and is_close(was, head, 0.01) {
+      expect (column.moisture[index].head - head).abs() <= 0.05 * head + 1.0
+    }
+  }
+}
+
+// Compares the flows and the profiles four times in the rain, and four times after it.
+fn expect_to_follow_model(
+  layers: Layers,
+  wet: Spell,
+  dry_hours: F64,
+  bottom: Bottom,
+  detail: Detail,
+) {
+  history = model.history_of(layers, [wet, Spell { rain: 0.0, hours: dry_hours }], bottom, detail)
+  rainfall = storm(wet.rain, time_of(wet.hours))
+  setup = default_setup(layers, rainfall, bottom, time_of(wet.hours + dry_hours))
+  var run = Simulation(setup), tally = Tally {}
+  for index, right in history {
+    run.run_until(time_of(right.hours), edit tally)
+    expect is_close(run.state.ledger.rain, wet.rain * min(right.hours, wet.hours), 1e-9)
+    expect_near(run.state.ledger, right.totals.infiltration, right.totals.drainage)
+    expect_profile(run.state.column, setup.column, right)
+    if index > 0 {
+      expect_pressures(run.state.column, history[index - 1], right)
+    }
+  }
+
+  expect run.status == :complete
+}
+
+fn time_of(hours: F64) -> Time {
+  ticks.from_hours(hours) else panic("a test's time is in range")
+}
+
+test "any column follows the fine-grained model, in the rain and after it" (
   top: Stratum,
   middle: Stratum?,
   lowest: Stratum?,
@@ -166,10 +236,8 @@ test "any column gets the flows of the fine-grained model" (
 ) {
   set_time_limit(120s)
   layers = [some(top), middle, lowest].filter_map(stratum => stratum?.layer())
-  right = model.totals_of(layers, weather.rain, base.bottom, F64(length.minutes) / 60.0)
-  duration = length.minutes * minute
-  setup = default_setup(layers, storm(weather.rain, duration), base.bottom, duration)
-  expect_totals(setup, right.infiltration, right.drainage)
+  wet = Spell { rain: weather.rain, hours: F64(length.minutes) / 60.0 }
+  expect_to_follow_model(layers, wet, 6.0, base.bottom, Detail {})
 }
 
 test "the totals at every minute of a downpour are those of much shorter steps" (

@@ -177,11 +177,14 @@ fn Model.step(self, edit progress: Progress, hours: F64) {
   for _ in 0..2 { @step(edit progress, hours / 2.0) }
 }
 
-// Gaps grow from 0.002 cm at a layer's edges to 0.1 cm.
-fn lengths_in(thickness: F64) -> List<F64> {
+// How finely to work: the longest gap, in cm, and the steps from one snapshot to the next.
+pub data Detail { widest: F64 = 0.1, steps: Int = 75 }
+
+// Gaps grow from 0.002 cm at a layer's edges.
+fn lengths_in(thickness: F64, widest: F64) -> List<F64> {
   var half = List<F64>(), total = 0.0
   while total < thickness / 2.0 {
-    length = min(0.002 + 0.15 * total, 0.1)
+    length = min(0.002 + 0.15 * total, widest)
     half.push(length)
     total += length
   }
@@ -189,15 +192,45 @@ fn lengths_in(thickness: F64) -> List<F64> {
   (half + half.reversed()).map(length => length * thickness / (2.0 * total))
 }
 
-// The totals after steady rain, on layers that each start at one head.
-pub fn totals_of(layers: [Layer], rain: F64, bottom: Bottom, hours: F64) -> Totals {
-  var model = Model { curves: [], gaps: [], rain, bottom }
+// A stretch of steady rain, or of none.
+pub data Spell { rain: F64, hours: F64 }
+
+pub data Point { depth: F64, head: F64, content: F64 }
+
+// `profiles` has the nodes of each layer, from its top edge to its bottom one.
+pub data Snapshot { hours: F64, totals: Totals, profiles: List<List<Point>> }
+
+fn Model.snapshot(self, progress: Progress, hours: F64) -> Snapshot {
+  var profiles = List.filled(@curves.size, List<Point>()), depth = 0.0
+  for index, gap in @gaps {
+    contents = @curves[gap.layer].content
+    edit profile = profiles[gap.layer]
+    if profile.is_empty() { profile.push(progress.nodes[index].point(depth, contents)) }
+    depth += gap.length
+    profile.push(progress.nodes[index + 1].point(depth, contents))
+  }
+
+  Snapshot { hours, totals: progress.totals, profiles }
+}
+
+fn Node.point(self, depth: F64, contents: [F64]) -> Point {
+  Point { depth, head: @head, content: @on(contents).value }
+}
+
+// Four snapshots of each spell, of which the last is at its end. Each layer starts at one head.
+pub fn history_of(
+  layers: [Layer],
+  spells: [Spell],
+  bottom: Bottom,
+  detail: Detail = Detail {},
+) -> List<Snapshot> {
+  var model = Model { curves: [], gaps: [], rain: 0.0, bottom }
   var progress = Progress { nodes: [node_at(0.0)], water: [0.0], totals: Totals {} }
   for index, layer in layers {
     :head(head) = layer.initial else panic("the model needs a starting head")
     node = node_at(head)
     model.curves.push(curves_of(layer.soil))
-    for length in lengths_in(layer.thickness) {
+    for length in lengths_in(layer.thickness, detail.widest) {
       half = node.on(model.curves[index].content).value * length / 2.0
       progress.nodes[model.gaps.size] = node
       progress.water[model.gaps.size] += half
@@ -207,10 +240,27 @@ pub fn totals_of(layers: [Layer], rain: F64, bottom: Bottom, hours: F64) -> Tota
     }
   }
 
-  // The steps start short, since the flows change fastest at first.
-  for step in 0..300 {
-    model.step(edit progress, hours * F64(2 * step + 1) / 90000.0)
+  var history = List<Snapshot>(), start = 0.0
+  count = 4 * detail.steps
+  for spell in spells {
+    model.rain = spell.rain
+
+    // The steps start short, since the flows change fastest at first.
+    unit = spell.hours / F64(count * count)
+    for step in 1..=count {
+      model.step(edit progress, unit * F64(2 * step - 1))
+      if step % detail.steps == 0 {
+        history.push(model.snapshot(progress, start + unit * F64(step * step)))
+      }
+    }
+
+    start += spell.hours
   }
 
-  progress.totals
+  history
+}
+
+// The totals after steady rain.
+pub fn totals_of(layers: [Layer], rain: F64, bottom: Bottom, hours: F64) -> Totals {
+  history_of(layers, [Spell { rain, hours }], bottom)[3].totals
 }
