@@ -240,6 +240,30 @@ test "any column follows the fine-grained model, in the rain and after it" (
   expect_to_follow_model(layers, wet, 6.0, base.bottom, Detail {})
 }
 
+table Depth | cm: F64 {
+  shallow   | 30.0
+  middling  | 50.0
+  deep      | 75.0
+}
+
+data Horizon { texture: Texture, depth: Depth, wetness: Wetness }
+
+fn Horizon.layer(self) -> Layer { @texture.layer(@depth.cm, :head(@wetness.head)) }
+
+test "a deep column follows the fine-grained model, in the rain and for a day after it" (
+  crust: Stratum?,
+  upper: Horizon,
+  lower: Horizon,
+  weather: Weather,
+  base: Base,
+  is_long: Bool,
+) {
+  set_time_limit(120s)
+  layers = [crust?.layer(), some(upper.layer()), some(lower.layer())].filter_map(layer => layer)
+  wet = Spell { rain: weather.rain, hours: if is_long { 12.0 } else { 2.0 } }
+  expect_to_follow_model(layers, wet, 24.0, base.bottom, Detail { widest: 0.2, steps: 150 })
+}
+
 test "the totals at every minute of a downpour are those of much shorter steps" (
   texture: Texture,
   wetness: Wetness,
