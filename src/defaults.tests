@@ -264,6 +264,26 @@ test "a deep column follows the fine-grained model, in the rain and for a day af
   expect_to_follow_model(layers, wet, 24.0, base.bottom, Detail { widest: 0.2, steps: 150 })
 }
 
+// This is the exception in rule 7 of NOTES.md. The crust passes a little too much, which is a large
+// share of the first drainage.
+test "a deep column's first drainage is off by no more than its infiltration, and recovers" {
+  set_time_limit(120s)
+  layers = [Texture.clay.layer(0.4, :head(-1000.0)), Texture.sand.layer(150.0, :head(-1000.0))]
+  spells = List.filled(18, Spell { rain: 3.0, hours: 4.0 })
+  var run = Simulation(default_setup(layers, storm(3.0, 72 * hour), :free_drainage, 72 * hour))
+  var tally = Tally {}
+  for right in model.history_of(layers, spells, :free_drainage, Detail { widest: 0.2, steps: 30 }) {
+    run.run_until(time_of(right.hours), edit tally)
+    model.Totals { infiltration, drainage } = right.totals
+    excess = (run.state.ledger.infiltration - infiltration).abs()
+    expect excess <= 0.01 * infiltration + 0.02
+    expect (run.state.ledger.drainage - drainage).abs() <= excess + 0.02
+    if drainage > 4.0 { expect_near(run.state.ledger, infiltration, drainage) }
+  }
+
+  expect run.status == :complete and run.state.ledger.drainage > 5.0
+}
+
 test "the totals at every minute of a downpour are those of much shorter steps" (
   texture: Texture,
   wetness: Wetness,
