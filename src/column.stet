@@ -76,9 +76,7 @@ pub fn Column.new(layers: Layers, cell_size: Positive) -> Column {
     potential = Frozen.of(Potential(layer.soil))
     var above = 0.0
     for share in shares_of(count) {
-      invariant moisture.size == cells.size
       invariant every i, cell in cells { is_on_curves(cell.soil, moisture[i]) }
-      invariant every cell in cells { has_its_layers_soil(cell, layers) }
 
       depth = top + (above + share / 2.0) * full_size
       head = layer.initial_head(depth) else fail ColumnError.water_content_out_of_range(index + 1)

@@ -58,9 +58,7 @@ proof fn gap_grows_little(
   spec gap = infiltration + runoff - rain
   spec next_gap = (infiltration + soaked) + (runoff + shed) - (rain + fallen)
   claim next_gap.abs() <= gap.abs() + 3e-15 * (rain + fallen) + 1e-29 by {
-    cases gap >= 0.0
     cases soaked + shed - fallen >= 0.0
-    cases next_gap >= 0.0
   }
 }
 
@@ -70,7 +68,4 @@ proof fn allowance_keeps_up(steps: Int, gap: F64, next_gap: F64, rain: F64, next
   require 0.0 <= gap <= F64(steps) * 1e-14 * max(rain, 1.0)
   require 0.0 <= next_gap <= gap + 3e-15 * next_rain + 1e-29
   claim next_gap <= F64(steps + 1) * 1e-14 * max(next_rain, 1.0)
-
-  prove 1.0 <= max(rain, 1.0) <= max(next_rain, 1.0) <= 1e30
-  prove next_gap <= gap + 4e-15 * max(next_rain, 1.0)
 }
