@@ -1,7 +1,10 @@
 # Notes
 
 ## Open questions
-None.
+- **Is rule 7's exception still acceptable if it can last about a day?** It was accepted as a limit
+  just as the front arrives. Under a 4 mm clay crust it has since been measured to last until several
+  cm have drained (README.md, Accuracy). Here that counts as the same limit, since it has the same
+  cause, and cells fine enough for it would slow every run.
 
 ## Rules that must always hold
 1. A step that fails to settle leaves no trace in my results, and is tried again at half the length.
