@@ -51,7 +51,7 @@ pub spec fn Column.is_in_range(self) -> Bool {
 
 pub type ColumnError = too_many_cells | water_content_out_of_range(layer: Int)
 
-spec fn has_its_layers_soil(cell: Cell, layers: [Layer]) -> Bool {
+pub spec fn has_its_layers_soil(cell: Cell, layers: [Layer]) -> Bool {
   1 <= cell.layer <= layers.size and identical(cell.soil, layers[cell.layer - 1].soil)
 }
 

@@ -56,6 +56,11 @@ fn scenario_of(document: Document) -> Scenario {
       and result.setup.balance_tolerance == document.balance_tolerance_cm
       and result.setup.duration == ticks.from_hours(document.duration_h)
       and result.setup.steps.min == ticks.from_seconds(document.timestep.min_s)
+      and result.setup.steps.max == ticks.from_seconds(document.timestep.max_s)
+  }
+
+  claim if succeeds {
+    every cell in result.setup.column.cells { column.has_its_layers_soil(cell, document.layers) }
   }
 
   claim if succeeds {

@@ -131,6 +131,7 @@ pub fn Simulation.attempt(edit self, pause: Time) -> Attempt {
 
   spec tried = (old @next_length(pause))
   spec hours = F64(tried) / 3.6e9
+  claim tried <= @setup.steps.max
 
   // The step starts from the last one that was kept, under the conditions that the user gave.
   claim before picard.solve(start, given, tolerances) {
