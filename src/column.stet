@@ -55,6 +55,12 @@ pub spec fn has_its_layers_soil(cell: Cell, layers: [Layer]) -> Bool {
   1 <= cell.layer <= layers.size and identical(cell.soil, layers[cell.layer - 1].soil)
 }
 
+// No thicker than `cell_size`, except by rounding. The limits are the proof's, and are far beyond
+// any real cell.
+pub spec fn is_thin_enough(thickness: F64, cell_size: F64) -> Bool {
+  if 1e-30 <= cell_size <= 1e30 { thickness <= cell_size * (1.0 + 2e-12) }
+}
+
 // Divides each layer into cells that are no thicker than `cell_size`, so that no cell has two soils
 // in it.
 pub fn Column.new(layers: Layers, cell_size: Positive) -> Column {
@@ -62,25 +68,33 @@ pub fn Column.new(layers: Layers, cell_size: Positive) -> Column {
     every cell in result.cells { has_its_layers_soil(cell, layers) }
   }
 
+  claim if succeeds {
+    every cell in result.cells { is_thin_enough(cell.thickness, cell_size) }
+  }
+
   var cells = List<Cell>(), moisture = List<Moisture>(), top = 0.0, room = max_cells
   for index, layer in layers {
     invariant moisture.size == cells.size
     invariant every i, cell in cells { is_on_curves(cell.soil, moisture[i]) }
     invariant every cell in cells { has_its_layers_soil(cell, layers) }
+    invariant every cell in cells { is_thin_enough(cell.thickness, cell_size) }
 
     needed =
       cells_in(layer.thickness, cell_size).to_int(0, room) else fail ColumnError.too_many_cells
     room -= needed
     count = max(needed, fewest_cells(cell_size))
     full_size = layer.thickness / F64(count)
+    proof enough_cells(layer.thickness, cell_size, count)
     potential = Frozen.of(Potential(layer.soil))
     var above = 0.0
     for share in shares_of(count) {
       invariant every i, cell in cells { is_on_curves(cell.soil, moisture[i]) }
+      invariant every cell in cells { is_thin_enough(cell.thickness, cell_size) }
 
       depth = top + (above + share / 2.0) * full_size
       head = layer.initial_head(depth) else fail ColumnError.water_content_out_of_range(index + 1)
       thickness = share * full_size
+      prove thickness <= full_size
       cells.push(Cell { layer: index + 1, soil: layer.soil, potential, depth, thickness })
       moisture.push(layer.soil.at(head))
       above += share
@@ -95,6 +109,8 @@ pub fn Column.new(layers: Layers, cell_size: Positive) -> Column {
 // The thicknesses that a row of whole cells has, once those at its ends are split. The flow changes
 // most sharply at a layer's edges.
 fn shares_of(count: Int) -> List<F64> {
+  claim every share in result { 0.0 < share <= 1.0 }
+
   var shares: List<F64> = [0.125, 0.125, 0.25, 0.5]
   shares.grow_by(count - 2, 1.0)
   shares.extend([0.5, 0.25, 0.125, 0.125])
@@ -104,6 +120,12 @@ fn shares_of(count: Int) -> List<F64> {
 // Without the small allowance, rounding would give 2.1 cm eight cells of 0.3.
 fn cells_in(thickness: F64, cell_size: F64) -> F64 {
   max((thickness / cell_size * (1.0 - 1e-12)).ceil(), 1.0)
+}
+
+// That allowance is all that a cell can be over by.
+proof fn enough_cells(thickness: Positive, cell_size: Positive, count: Int) {
+  require 2 <= count <= max_cells, cells_in(thickness, cell_size) <= F64(count)
+  claim is_thin_enough(thickness / F64(count), cell_size)
 }
 
 // A thin layer is divided as if it were 1 cm thick, so that a smaller cell size refines it too.

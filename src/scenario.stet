@@ -60,7 +60,10 @@ fn scenario_of(document: Document) -> Scenario {
   }
 
   claim if succeeds {
-    every cell in result.setup.column.cells { column.has_its_layers_soil(cell, document.layers) }
+    every cell in result.setup.column.cells {
+      column.has_its_layers_soil(cell, document.layers)
+        and column.is_thin_enough(cell.thickness, document.cell_cm)
+    }
   }
 
   claim if succeeds {
