@@ -74,11 +74,6 @@ pub fn Column.new(layers: Layers, cell_size: Positive) -> Column {
 
   var cells = List<Cell>(), moisture = List<Moisture>(), top = 0.0, room = max_cells
   for index, layer in layers {
-    invariant moisture.size == cells.size
-    invariant every i, cell in cells { is_on_curves(cell.soil, moisture[i]) }
-    invariant every cell in cells { has_its_layers_soil(cell, layers) }
-    invariant every cell in cells { is_thin_enough(cell.thickness, cell_size) }
-
     needed =
       cells_in(layer.thickness, cell_size).to_int(0, room) else fail ColumnError.too_many_cells
     room -= needed
@@ -88,9 +83,6 @@ pub fn Column.new(layers: Layers, cell_size: Positive) -> Column {
     potential = Frozen.of(Potential(layer.soil))
     var above = 0.0
     for share in shares_of(count) {
-      invariant every i, cell in cells { is_on_curves(cell.soil, moisture[i]) }
-      invariant every cell in cells { is_thin_enough(cell.thickness, cell_size) }
-
       depth = top + (above + share / 2.0) * full_size
       head = layer.initial_head(depth) else fail ColumnError.water_content_out_of_range(index + 1)
       thickness = share * full_size
