@@ -6,7 +6,7 @@ import ./ledger { Ledger }
 import ./model { Detail, Point, Snapshot, Spell }
 import ./pace
 import ./picard { Convergence }
-import ./rain { Rainfall }
+import ./rain { Rainfall, Shower }
 import ./setups { default_setup, finished, hour, minute, second, storm }
 import ./simulation { Setup, Simulation, Tally }
 import ./textures { Texture, is_close }
@@ -98,6 +98,19 @@ test "a cloudburst reaches the bottom of sand on time" {
   setup = default_setup(layers, storm(20.0, hour), :free_drainage, 12 * minute)
   right = model.totals_of(layers, 20.0, :free_drainage, 0.2)
   expect_totals(setup, right.infiltration, right.drainage)
+}
+
+// By then the steps have grown to a minute, which is too long for the first one in the rain.
+test "a cloudburst that starts later doesn't drain too soon" {
+  layers = [Texture.loamy_sand.layer(1.5, :head(-30.0))]
+  spells = [dry_for(0.5), Spell { rain: 20.0, hours: 16.0 / 60.0 }]
+  expect_to_follow_model(layers, spells, :head(-1000.0), Detail {})
+}
+
+test "a cloudburst that starts later has a sharp front" {
+  layers = [Texture.loam.layer(0.1, :head(-15000.0)), Texture.sand.layer(30.0, :head(-100.0))]
+  spells = [dry_for(3.25), Spell { rain: 10.0, hours: 0.25 }]
+  expect_to_follow_model(layers, spells, :free_drainage, Detail { widest: 0.2 })
 }
 
 test "the model gives the answers of another solver" {
@@ -197,21 +210,15 @@ fn expect_pressures(column: Column, earlier: Snapshot, right: Snapshot) {
   }
 }
 
-// Compares the flows and the profiles four times in the rain, and four times after it.
-fn expect_to_follow_model(
-  layers: Layers,
-  wet: Spell,
-  dry_hours: F64,
-  bottom: Bottom,
-  detail: Detail,
-) {
-  history = model.history_of(layers, [wet, Spell { rain: 0.0, hours: dry_hours }], bottom, detail)
-  rainfall = storm(wet.rain, time_of(wet.hours))
-  setup = default_setup(layers, rainfall, bottom, time_of(wet.hours + dry_hours))
+// Compares the flows and the profiles four times in each spell.
+fn expect_to_follow_model(layers: Layers, spells: [Spell], bottom: Bottom, detail: Detail) {
+  history = model.history_of(layers, spells, bottom, detail)
+  duration = time_of(spells.sum(spell => spell.hours))
+  setup = default_setup(layers, rainfall_of(spells), bottom, duration)
   var run = Simulation(setup), tally = Tally {}
   for index, right in history {
     run.run_until(time_of(right.hours), edit tally)
-    expect is_close(run.state.ledger.rain, wet.rain * min(right.hours, wet.hours), 1e-9)
+    expect is_close(run.state.ledger.rain, rain_by(right.hours, spells), 1e-9)
     expect_near(run.state.ledger, right.totals.infiltration, right.totals.drainage)
     expect_profile(run.state.column, setup.column, right)
     if index > 0 {
@@ -221,6 +228,31 @@ fn expect_to_follow_model(
 
   expect run.status == :complete
 }
+
+// A dry spell is a gap between the showers, as it is in a scenario.
+fn rainfall_of(spells: [Spell]) -> Rainfall {
+  var rainfall = Rainfall.dry(), start = 0.0
+  for spell in spells {
+    shower = Shower { from: time_of(start), to: time_of(start + spell.hours), rate: spell.rain }
+    if spell.rain > 0.0 { expect rainfall.add(shower) }
+    start += spell.hours
+  }
+
+  rainfall
+}
+
+// All that has fallen after this many hours, in cm.
+fn rain_by(hours: F64, spells: [Spell]) -> F64 {
+  var fallen = 0.0, start = 0.0
+  for spell in spells {
+    fallen += spell.rain * (hours - start).clamp(0.0, spell.hours)
+    start += spell.hours
+  }
+
+  fallen
+}
+
+fn dry_for(hours: F64) -> Spell { Spell { rain: 0.0, hours } }
 
 fn time_of(hours: F64) -> Time {
   ticks.from_hours(hours) else panic("a test's time is in range")
@@ -237,7 +269,26 @@ test "any column follows the fine-grained model, in the rain and after it" (
   set_time_limit(120s)
   layers = [some(top), middle, lowest].filter_map(stratum => stratum?.layer())
   wet = Spell { rain: weather.rain, hours: F64(length.minutes) / 60.0 }
-  expect_to_follow_model(layers, wet, 6.0, base.bottom, Detail {})
+  expect_to_follow_model(layers, [wet, dry_for(6.0)], base.bottom, Detail {})
+}
+
+// The second storm meets a wetted profile, and steps that have grown long in the lull.
+test "any column follows the fine-grained model through a second storm" (
+  top: Stratum,
+  lower: Horizon,
+  first: Weather,
+  second_storm: Weather,
+  base: Base,
+  length: Length,
+) {
+  set_time_limit(120s)
+  hours = F64(length.minutes) / 60.0
+  spells = [
+    Spell { rain: first.rain, hours },
+    dry_for(3.0),
+    Spell { rain: second_storm.rain, hours },
+  ]
+  expect_to_follow_model([top.layer(), lower.layer()], spells, base.bottom, Detail { widest: 0.2 })
 }
 
 table Depth | cm: F64 {
@@ -261,7 +312,8 @@ test "a deep column follows the fine-grained model, in the rain and for a day af
   set_time_limit(120s)
   layers = [crust?.layer(), some(upper.layer()), some(lower.layer())].filter_map(layer => layer)
   wet = Spell { rain: weather.rain, hours: if is_long { 12.0 } else { 2.0 } }
-  expect_to_follow_model(layers, wet, 24.0, base.bottom, Detail { widest: 0.2, steps: 150 })
+  spells = [wet, dry_for(24.0)]
+  expect_to_follow_model(layers, spells, base.bottom, Detail { widest: 0.2, steps: 150 })
 }
 
 // This is the exception in rule 7 of NOTES.md. The crust passes a little too much, which is a large
@@ -284,20 +336,36 @@ test "a deep column's first drainage is off by no more than its infiltration, an
   expect run.status == :complete and run.state.ledger.drainage > 5.0
 }
 
-test "the totals at every minute of a downpour are those of much shorter steps" (
-  texture: Texture,
-  wetness: Wetness,
-  base: Base,
-) {
-  layers = [texture.layer(10.0, :head(wetness.head))]
-  setup = default_setup(layers, storm(20.0, 20 * minute), base.bottom, 30 * minute)
+fn expect_like_shorter_steps(setup: Setup) {
   var run = Simulation(setup), tally = Tally {}
   var finer = Simulation(Setup { ..setup, steps: pace.Limits { ..setup.steps, max: 2 * second } })
-  for minutes in 1..=30 {
+  for minutes in 1..=setup.duration / minute {
     run.run_until(minutes * minute, edit tally)
     finer.run_until(minutes * minute, edit tally)
     expect_near(run.state.ledger, finer.state.ledger.infiltration, finer.state.ledger.drainage)
   }
 
   expect run.status == :complete and finer.status == :complete
+}
+
+test "the totals at every minute of a downpour are those of much shorter steps" (
+  texture: Texture,
+  wetness: Wetness,
+  base: Base,
+) {
+  layers = [texture.layer(10.0, :head(wetness.head))]
+  expect_like_shorter_steps(
+    default_setup(layers, storm(20.0, 20 * minute), base.bottom, 30 * minute)
+  )
+}
+
+test "a downpour after other weather has the totals of much shorter steps too" (
+  stratum: Stratum,
+  earlier: Weather,
+  base: Base,
+) {
+  spells = [Spell { rain: earlier.rain, hours: 0.25 }, Spell { rain: 20.0, hours: 0.1 }]
+  expect_like_shorter_steps(
+    default_setup([stratum.layer()], rainfall_of(spells), base.bottom, 25 * minute)
+  )
 }

@@ -174,8 +174,13 @@ pub fn Simulation.attempt(edit self, pause: Time) -> Attempt {
   match take picard.solve(@state.column, forcing, @setup.convergence) {
     :settled(step) => {
       @pace.grow(step.iterations)
-      @pace.keep_up_with(step.column.moved_since(@state.column) / forcing.hours)
       @state.time += length
+
+      // A change of rain can add its whole size to the next step's turnover.
+      turnover = step.column.moved_since(@state.column) / forcing.hours
+      change_of_rain = @setup.rainfall.spell_at(@state.time).rate - rain
+      @pace.keep_up_with(turnover + change_of_rain.abs())
+
       @state.ledger.record(step.surface, step.drainage, forcing.hours)
       @state.column = step.column
       @status = status_of(@state, @setup)
