@@ -149,6 +149,16 @@ test "a full disk is reported, and leaves nothing that looks complete" with scen
   })
 }
 
+test "a full disk doesn't leave an earlier run's results to pass for this one's" with scenarios {
+  with_tool(() => {
+    expect run_command("flood.json out").exit_code == 0
+    set_disk_fault(:full)
+    expect run_command("drifting.json out").exit_code == 3
+    expect not has_final_tables()
+    expect read_file("out/summary.txt") is none
+  })
+}
+
 test "whatever fails, only whole results look complete" with scenarios {
   with_tool(() => {
     expect run_command("flood.json whole").exit_code == 0
