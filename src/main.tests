@@ -1,6 +1,6 @@
 // These tests run the real main on a simulated machine.
 import server/scenarios { CommandResult, check_concurrent, read_file, run_command }
-import server/scenarios { set_disk_fault, write_file }
+import server/scenarios { main_host, set_disk_fault, write_file }
 
 // A saturated column under a flood, whose answers are plain: it passes 1 cm/h, and sheds the rest.
 const flood: Str = embed "../test/data/flood.json"
@@ -156,6 +156,30 @@ test "a full disk doesn't leave an earlier run's results to pass for this one's"
     expect run_command("drifting.json out").exit_code == 3
     expect not has_final_tables()
     expect read_file("out/summary.txt") is none
+  })
+}
+
+test "however little room there is, all that's left in the folder is this run's" with scenarios {
+  earlier = each(flood, drifting()).replace(`"thickness_cm": 2`, `"thickness_cm": 3`)
+  scenario = each("flood.json", "drifting.json")
+  room = each(0, 30, 100, 400, 10_000)
+  with_tool(() => {
+    _ = run_command("{scenario} whole")
+    write_file("earlier.json", earlier)
+    expect run_command("earlier.json out").exit_code <= 1
+    main_host().edit_disk(disk => { disk.free_bytes = room })
+    _ = run_command("{scenario} out")
+
+    if read_file("out/summary.txt") is some(summary) {
+      expect summary == report.unfinished or summary == read_file("whole/summary.txt")
+    }
+
+    for table in ["flows", "profiles"] {
+      final = read_file("whole/{table}.csv")
+      rows = final else read_file("whole/{table}.INCOMPLETE.csv") else panic("it has either name")
+      if read_file("out/{table}.csv") is some(left) { expect left == final }
+      if read_file("out/{table}.INCOMPLETE.csv") is some(left) { expect rows.starts_with(left) }
+    }
   })
 }
 
