@@ -25,16 +25,18 @@ pub fn would_replace(folder: Path, file: Path) -> Bool {
 }
 
 // Fails with :busy if another run is writing there. An earlier run's results are withdrawn first,
-// starting with its summary, so that they can't be taken for this one's.
+// starting with its summary, so that they can't be taken for this one's. Nothing is written until
+// they're gone, since a write fails on a full disk.
 pub fn Results.start(folder: Path) -> Results {
   io.make_folders(folder)
   lock = io.lock("{folder}/", 0s)
-  io.save("{folder}/{summary_name}", report.unfinished)
+  io.remove("{folder}/{summary_name}")
   for table in Table.all {
     io.remove("{folder}/{table.final_name}")
     io.remove("{folder}/{table.draft_name}")
   }
 
+  io.save("{folder}/{summary_name}", report.unfinished)
   Results {
     folder,
     flows: start_draft(folder, :flows),
