@@ -113,6 +113,12 @@ test "a cloudburst that starts later has a sharp front" {
   expect_to_follow_model(layers, spells, :free_drainage, Detail { widest: 0.2 })
 }
 
+test "a shallow column under a clay crust doesn't drain too soon" {
+  layers = [Texture.clay.layer(1.0, :head(-1000.0)), Texture.loam.layer(20.0, :head(-1000.0))]
+  spells = List.filled(28, Spell { rain: 3.0, hours: 1.0 })
+  expect_to_follow_model(layers, spells, :free_drainage, Detail { steps: 15 })
+}
+
 test "the model gives the answers of another solver" {
   crusted = [
     Texture.silty_clay.layer(0.1, :head(-300.0)),
