@@ -322,6 +322,25 @@ test "a deep column follows the fine-grained model, in the rain and for a day af
   expect_to_follow_model(layers, spells, base.bottom, Detail { widest: 0.2, steps: 150 })
 }
 
+// A small error in what a crust passes adds up until the front arrives, and is then a large share of
+// the drainage. So this rains until water has drained, however long that takes, and looks often.
+test "a column under any crust follows the fine-grained model through its first drainage" {
+  set_time_limit(120s)
+  layers = [
+    each(Texture.all).layer(each(0.4, 1.0, 2.0), :head(-1000.0)),
+    Texture.loam.layer(40.0, :head(-1000.0)),
+  ]
+  var run = Simulation(default_setup(layers, storm(3.0, 500 * hour), :free_drainage, 500 * hour))
+  var tally = Tally {}
+  while run.state.ledger.drainage < 1.0 {
+    expect run.status == :running
+    run.run_until(run.state.time + hour, edit tally)
+  }
+
+  spells = List.filled(20, Spell { rain: 3.0, hours: ticks.hours(run.state.time) / 20.0 })
+  expect_to_follow_model(layers, spells, :free_drainage, Detail { widest: 0.2, steps: 15 })
+}
+
 // This is the exception in rule 7 of NOTES.md. The crust passes a little too much, which is a large
 // share of the first drainage.
 test "a deep column's first drainage is off by no more than its infiltration, and recovers" {
