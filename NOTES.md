@@ -35,8 +35,8 @@
 - Periods of rain that overlap or are out of order are refused. Rain after the end is ignored.
 - An unknown field in the scenario is refused. A refused scenario leaves earlier results untouched.
 - Times are rounded to a microsecond, and go up to a billion hours. A column has at most a million
-  cells of `cell_cm`, not counting the 6 to 21 finer ones that each layer gains. The spec gives
-  neither limit.
+  cells of `cell_cm`, not counting the 6 to 21 finer ones that each layer gains, or 4 more at the
+  surface. The spec gives neither limit.
 - A run removes the folder's earlier results before it writes anything, even if the disk is full.
 - A run won't write into a folder that another run is using, or over its own scenario file.
 - The tables have 10 significant digits, with 15 for times and 4 for the mismatch.

@@ -82,7 +82,7 @@ pub fn Column.new(layers: Layers, cell_size: Positive) -> Column {
     proof enough_cells(layer.thickness, cell_size, count)
     potential = Frozen.of(Potential(layer.soil))
     var above = 0.0
-    for share in shares_of(count) {
+    for share in shares_of(count, is_at_surface: index == 0) {
       depth = top + (above + share / 2.0) * full_size
       head = layer.initial_head(depth) else fail ColumnError.water_content_out_of_range(index + 1)
       thickness = share * full_size
@@ -100,10 +100,18 @@ pub fn Column.new(layers: Layers, cell_size: Positive) -> Column {
 
 // The thicknesses that a row of whole cells has, once those at its ends are split. The flow changes
 // most sharply at a layer's edges.
-fn shares_of(count: Int) -> List<F64> {
+fn shares_of(count: Int, is_at_surface: Bool) -> List<F64> {
   claim every share in result { 0.0 < share <= 1.0 }
 
-  var shares: List<F64> = [0.125, 0.125, 0.25, 0.5]
+  // Under a wet surface, a clay loses much of its conductivity within the first cell. It passes too
+  // much in proportion to that cell's thickness, so the top eighth is split further.
+  var shares: List<F64> = if is_at_surface {
+    [1.0 / 128.0, 1.0 / 128.0, 1.0 / 64.0, 1.0 / 32.0, 1.0 / 16.0]
+  } else {
+    [0.125]
+  }
+
+  shares.extend([0.125, 0.25, 0.5])
   shares.grow_by(count - 2, 1.0)
   shares.extend([0.5, 0.25, 0.125, 0.125])
   shares

@@ -3,8 +3,12 @@ import ./textures { Texture, is_close }
 test "each layer gets cells of its own, which are finest at its edges" {
   layers = [Texture.sand.layer(6.0, :head(-10.0)), Texture.clay.layer(0.5, :head(-20.0))]
   column = Column(layers, 2.0)
-  expect column.cells[..9].map(cell => (cell.layer, cell.depth, cell.thickness)) == [
-    (1, 0.125, 0.25),
+  expect column.cells[..13].map(cell => (cell.layer, cell.depth, cell.thickness)) == [
+    (1, 0.0078125, 0.015625),
+    (1, 0.0234375, 0.015625),
+    (1, 0.046875, 0.03125),
+    (1, 0.09375, 0.0625),
+    (1, 0.1875, 0.125),
     (1, 0.375, 0.25),
     (1, 0.75, 0.5),
     (1, 1.5, 1.0),
@@ -14,10 +18,10 @@ test "each layer gets cells of its own, which are finest at its edges" {
     (1, 5.625, 0.25),
     (1, 5.875, 0.25),
   ]
-  expect column.cells[9..].map(cell => (cell.layer, cell.soil))
+  expect column.cells[13..].map(cell => (cell.layer, cell.soil))
     == List.filled(8, (2, Texture.clay.soil()))
   expect column.moisture.map(moisture => moisture.head)
-    == List.filled(9, -10.0) + List.filled(8, -20.0)
+    == List.filled(13, -10.0) + List.filled(8, -20.0)
 }
 
 type Hundredths = Int where 1 <= it <= 500
@@ -48,11 +52,11 @@ test "halving the cell size halves the cells of a thin layer too" {
   coarse = Column(layers, size).cells.map(cell => cell.thickness)
   fine = Column(layers, size / 2.0).cells.map(cell => cell.thickness)
   expect fine[..4].map(thickness => 2.0 * thickness) == coarse[..4]
-  expect fine.max() == (layers[0].thickness / F64(coarse.size - 6) / 2.0)
+  expect fine.max() == (layers[0].thickness / F64(coarse.size - 10) / 2.0)
 }
 
 test "rounding adds no cell" {
-  expect Column([Texture.loam.layer(2.1, :head(0.0))], 0.3).cells.size == 7 + 6
+  expect Column([Texture.loam.layer(2.1, :head(0.0))], 0.3).cells.size == 7 + 10
 }
 
 test "the column holds the water that it was given" {
@@ -66,7 +70,7 @@ test "the column holds the water that it was given" {
 test "a water table is measured from the surface, in any layer" {
   layers = [Texture.loam.layer(2.0, :head(-5.0)), Texture.loam.layer(4.0, :water_table(4.0))]
   expect Column(layers, 2.0).moisture.map(moisture => moisture.head)
-    == List.filled(8, -5.0) + [-1.875, -1.625, -1.25, -0.5, 0.5, 1.25, 1.625, 1.875]
+    == List.filled(12, -5.0) + [-1.875, -1.625, -1.25, -0.5, 0.5, 1.25, 1.625, 1.875]
 }
 
 test "a water content that the soil can't have is refused" {

@@ -322,8 +322,8 @@ test "a deep column follows the fine-grained model, in the rain and for a day af
   expect_to_follow_model(layers, spells, base.bottom, Detail { widest: 0.2, steps: 150 })
 }
 
-// A small error in what a crust passes adds up until the front arrives, and is then a large share of
-// the drainage. So this rains until water has drained, however long that takes, and looks often.
+// A small error in what a crust passes adds up until the front arrives, and is then a large share
+// of the drainage. So this rains until water has drained, however long that takes, and looks often.
 test "a column under any crust follows the fine-grained model through its first drainage" {
   set_time_limit(120s)
   layers = [
@@ -353,7 +353,7 @@ test "a deep column's first drainage is off by no more than its infiltration, an
     run.run_until(time_of(right.hours), edit tally)
     model.Totals { infiltration, drainage } = right.totals
     excess = (run.state.ledger.infiltration - infiltration).abs()
-    expect excess <= 0.01 * infiltration + 0.02
+    expect excess <= 0.002 * infiltration + 0.02
     expect (run.state.ledger.drainage - drainage).abs() <= excess + 0.02
     if drainage > 4.0 { expect_near(run.state.ledger, infiltration, drainage) }
   }

@@ -59,7 +59,11 @@ test "a complete run writes both tables and a summary" with scenarios {
 
       """
     cells = [
-      "0.0625,1,0,0.4,0.125",
+      "0.00390625,1,0,0.4,0.0078125",
+      "0.01171875,1,0,0.4,0.0078125",
+      "0.0234375,1,0,0.4,0.015625",
+      "0.046875,1,0,0.4,0.03125",
+      "0.09375,1,0,0.4,0.0625",
       "0.1875,1,0,0.4,0.125",
       "0.375,1,0,0.4,0.25",
       "0.75,1,0,0.4,0.5",
@@ -98,7 +102,7 @@ test "a run whose steps get too small keeps what it had, up to the last good ste
     expect not has_final_tables()
     expect times_in("out/flows.INCOMPLETE.csv") == ["0", "1"]
     expect times_in("out/profiles.INCOMPLETE.csv")
-      == List<Text>.filled(8, "0") + List<Text>.filled(8, "1")
+      == List<Text>.filled(12, "0") + List<Text>.filled(12, "1")
 
     expect run_command("flood.json out").exit_code == 0
     expect read_file("out/profiles.INCOMPLETE.csv") is none

@@ -42,7 +42,7 @@ test "a saturated column starts to drain" {
 test "a step that runs out of iterations says where it was still changing" {
   start = Column([Texture.sand.layer(20.0, :head(-1000.0))], 1.0)
   forcing = Forcing { rain: 10.0, bottom: :no_flow, hours: 0.1 }
-  expect solve(start, forcing, Convergence { max_iterations: 3 }) == :unsettled(0.0625)
+  expect solve(start, forcing, Convergence { max_iterations: 3 }) == :unsettled(0.00390625)
 }
 
 test "numbers that overflow never count as settled" {

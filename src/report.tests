@@ -22,8 +22,8 @@ test "each number goes under its own heading" {
   state = State { time: 90 * minute, column: Column(layers, 2.0), ledger }
   expect flows_row(state) == "1.5,9,5,4,3,1.24,-1.76\n"
   rows = profile_rows(state).lines()
-  expect rows.size == 16
-  expect rows[3] == "1.5,0.75,1,0.75,0.43,0.5" and rows[11] == "1.5,2.375,2,0,0.38,0.25"
+  expect rows.size == 20
+  expect rows[7] == "1.5,0.75,1,0.75,0.43,0.5" and rows[15] == "1.5,2.375,2,0,0.38,0.25"
 }
 
 // It passes 1 cm/h, so that no rounding shows in the mismatch.
@@ -64,6 +64,6 @@ test "a run whose steps got too small says where and how small" {
   setup.convergence.max_iterations = 2
   expect summary_of(setup).lines()[..2] == [
     "INCOMPLETE: stopped at 0 h of 1 h, because the timestep got too small.",
-    "A step of 300 s didn't settle at a depth of 0.0625 cm, and half of it is below the minimum of 240 s.",
+    "A step of 300 s didn't settle at a depth of 0.00390625 cm, and half of it is below the minimum of 240 s.",
   ]
 }

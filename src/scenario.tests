@@ -32,14 +32,14 @@ test "each optional setting is read" {
     `"cell_cm": 5, "timestep": {"min_s": 2, "first_s": 3, "max_s": 4},`
       + `"picard": {"head_cm": 5, "water_content": 6, "conductivity": 7, "max_iterations": 8}`
   ).setup
-  expect setup.column.cells.size == 8 + 2 * 6
+  expect setup.column.cells.size == 8 + 2 * 6 + 4
   expect setup.steps == pace.Limits { min: 2 * second, first: 3 * second, max: 4 * second }
   expect setup.convergence
     == Convergence { head: 5.0, water_content: 6.0, conductivity: 7.0, max_iterations: 8 }
 
   expect parse_with(`"n": 1.89`, `"n": 1.89, "l": -1`).setup.column.cells[0].soil.l == -1.0
   expect parse_with(`"water_content": 0.15`, `"water_table_cm": 9`).setup.column.moisture[0].head
-    == -8.96875
+    == -8.998046875
 }
 
 test "the first step defaults to one within the limits" {
