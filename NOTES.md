@@ -1,10 +1,11 @@
 # Notes
 
 ## Open questions
-- **Is rule 7's exception still acceptable if it can last about a day?** It was accepted as a limit
-  just as the front arrives. Under a 4 mm clay crust it has since been measured to last until several
-  cm have drained (README.md, Accuracy). Here that counts as the same limit, since it has the same
-  cause, and cells fine enough for it would slow every run.
+- **Should rule 7's exception cover shallow columns with a buried clay band?** They break the rule
+  today. With 2 cm of sand, 2 cm of clay and 30 cm of loam, the first drainage is off by twice the
+  allowance (README.md, Accuracy), and a quarter of the `cell_cm` isn't quite enough to mend it. The
+  alternative is a more exact flow between nearly saturated cells. That would change the part of the
+  solver that makes clays settle, so it puts rule 8 at risk.
 
 ## Rules that must always hold
 1. A step that fails to settle leaves no trace in my results, and is tried again at half the length.

@@ -341,24 +341,40 @@ test "a column under any crust follows the fine-grained model through its first 
   expect_to_follow_model(layers, spells, :free_drainage, Detail { widest: 0.2, steps: 15 })
 }
 
-// This is the exception in rule 7 of NOTES.md. The crust passes a little too much, which is a large
-// share of the first drainage.
-test "a deep column's first drainage is off by no more than its infiltration, and recovers" {
-  set_time_limit(120s)
-  layers = [Texture.clay.layer(0.4, :head(-1000.0)), Texture.sand.layer(150.0, :head(-1000.0))]
-  spells = List.filled(18, Spell { rain: 3.0, hours: 4.0 })
-  var run = Simulation(default_setup(layers, storm(3.0, 72 * hour), :free_drainage, 72 * hour))
-  var tally = Tally {}
+// A tight layer passes a little too much, which is a large share of the first drainage. Through
+// `hours` of rain, the infiltration has to be within `share`, and the drainage no further off.
+fn expect_drainage_to_recover(layers: Layers, hours: Int, share: F64) {
+  spells = List.filled(hours / 4, Spell { rain: 3.0, hours: 4.0 })
+  setup = default_setup(layers, storm(3.0, hours * hour), :free_drainage, hours * hour)
+  var run = Simulation(setup), tally = Tally {}
   for right in model.history_of(layers, spells, :free_drainage, Detail { widest: 0.2, steps: 30 }) {
     run.run_until(time_of(right.hours), edit tally)
     model.Totals { infiltration, drainage } = right.totals
     excess = (run.state.ledger.infiltration - infiltration).abs()
-    expect excess <= 0.002 * infiltration + 0.02
+    expect excess <= share * infiltration + 0.02
     expect (run.state.ledger.drainage - drainage).abs() <= excess + 0.02
     if drainage > 4.0 { expect_near(run.state.ledger, infiltration, drainage) }
   }
 
   expect run.status == :complete and run.state.ledger.drainage > 5.0
+}
+
+// This is the exception in rule 7 of NOTES.md.
+test "a deep column's first drainage is off by no more than its infiltration, and recovers" {
+  set_time_limit(120s)
+  layers = [Texture.clay.layer(0.4, :head(-1000.0)), Texture.sand.layer(150.0, :head(-1000.0))]
+  expect_drainage_to_recover(layers, 72, 0.002)
+}
+
+// This column breaks rule 7, which is an open question in NOTES.md.
+test "the first drainage under buried clay is off by no more than the infiltration, and recovers" {
+  set_time_limit(120s)
+  layers = [
+    Texture.sand.layer(2.0, :head(-1000.0)),
+    Texture.clay.layer(2.0, :head(-1000.0)),
+    Texture.loam.layer(30.0, :head(-1000.0)),
+  ]
+  expect_drainage_to_recover(layers, 36, 0.012)
 }
 
 fn expect_like_shorter_steps(setup: Setup) {
