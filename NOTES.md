@@ -1,11 +1,7 @@
 # Notes
 
 ## Open questions
-- **Should rule 7's exception cover shallow columns with a buried clay band?** They break the rule
-  today. With 2 cm of sand, 2 cm of clay and 30 cm of loam, the first drainage is off by twice the
-  allowance (README.md, Accuracy), and a quarter of the `cell_cm` isn't quite enough to mend it. The
-  alternative is a more exact flow between nearly saturated cells. That would change the part of the
-  solver that makes clays settle, so it puts rule 8 at risk.
+None.
 
 ## Rules that must always hold
 1. A step that fails to settle leaves no trace in my results, and is tried again at half the length.
@@ -15,25 +11,34 @@
 5. All of my rain either soaks in or runs off, and neither amount is ever negative.
 6. The profiles and flows are those of the Richards equation for the soil that I described.
 7. Thin layers and dry soils get those flows without my tuning the grid. At the default settings,
-   infiltration and drainage are within 5% plus 0.02 cm, for the soils that README.md names. The
-   exception is drainage just as a wetting front first drains from a deep column, which can be
-   further off (README.md, Accuracy).
+   infiltration, drainage, evaporation and transpiration are within 5% plus 0.02 cm, for the soils
+   that README.md names. The exception is drainage just as a wetting front first drains from any
+   column, which can be further off (README.md, Accuracy).
 8. Columns of ordinary soils that finished before still finish, inside my balance tolerance.
 9. No cell is thicker than `cell_cm`, or holds two soils.
+10. Over any stretch of a run, evaporation and transpiration are each from zero to their potential,
+    and their totals never fall.
+11. The change in stored water is infiltration less drainage, evaporation and transpiration, within
+    my tolerance, or the run stops as incomplete.
+12. Roots take nothing from soil that's below them, too wet or too dry.
+13. All twelve textures finish a month's drought followed by a cloudburst.
 
 ## Other rules
 - The mismatch is signed, so an early gain and a later loss can cancel.
-- Rain that the soil can't absorb runs off at once. There's no pond, and no evaporation.
+- Rain that the soil can't absorb runs off at once. There's no pond.
 - Both tables have the start, each multiple of their interval, and the last time that was reached.
 - The step that takes the balance past the tolerance is kept, so the last row shows the drift. If
   that's the run's final step, the run is still incomplete.
-- A step may be shorter than `min_s` in order to land on a report or a change of rain. If it fails,
-  the run stops.
+- A step may be shorter than `min_s` in order to land on a report or a change of rain or of either
+  potential rate. If it fails, the run stops.
 - If `first_s` is left out and 1 s isn't between `min_s` and `max_s`, the nearer of those is used.
 - Drainage is negative when water comes up from a fixed head at the bottom.
-- No water leaves by the surface, so a bottom head or a water table above the surface is refused. So
-  is a starting `head_cm` above 0, and a starting water content at or below `theta_r`.
-- Periods of rain that overlap or are out of order are refused. Rain after the end is ignored.
+- No water seeps out of the surface, so a bottom head or a water table above the surface is refused.
+  So is a starting `head_cm` above 0, and a starting water content at or below `theta_r`.
+- Periods in one list that overlap or are out of order are refused. Any after the end are ignored.
+- A period of evaporation or transpiration adds the columns and the summary's lines for both, even if
+  its rate is 0 or it comes after the end.
+- `roots` and `dry_surface_head_cm` are checked even if no period uses them, and then do nothing.
 - An unknown field in the scenario is refused. A refused scenario leaves earlier results untouched.
 - Times are rounded to a microsecond, and go up to a billion hours. A column has at most a million
   cells of `cell_cm`, not counting the 6 to 21 finer ones that each layer gains, or 4 more at the

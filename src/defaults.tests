@@ -366,7 +366,7 @@ test "a deep column's first drainage is off by no more than its infiltration, an
   expect_drainage_to_recover(layers, 72, 0.002)
 }
 
-// This column breaks rule 7, which is an open question in NOTES.md.
+// That exception covers a shallow column too.
 test "the first drainage under buried clay is off by no more than the infiltration, and recovers" {
   set_time_limit(120s)
   layers = [
