@@ -1,7 +1,7 @@
 // The solver against answers that were worked out another way.
 import ./column { Layer }
 import ./model { conductivity_of, content_of }
-import ./rain { Rainfall }
+import ./schedule { Schedule }
 import ./setups { finished, hour, minute, setup_of, storm }
 import ./soil { Soil }
 import ./textures { Texture, is_close }
@@ -28,7 +28,7 @@ test "a closed column takes just what fills it" {
 
 test "dry soil draws water up from a water table until it's at rest" {
   layers = [Texture.loam.layer(10.0, :head(-500.0))]
-  run = finished(setup_of(layers, Rainfall.dry(), :head(0.0), 24 * hour))
+  run = finished(setup_of(layers, Schedule.empty(), :head(0.0), 24 * hour))
   expect run.status == :complete and run.state.ledger.drainage < -2.0
   for index, cell in run.state.column.cells {
     expect is_close(run.state.column.moisture[index].head, cell.depth - 10.0, 1e-4)
@@ -37,7 +37,7 @@ test "dry soil draws water up from a water table until it's at rest" {
 
 test "a seepage face holds the water that a saturated base can hold up" {
   layers = [Texture.sand.layer(10.0, :head(0.0))]
-  run = finished(setup_of(layers, Rainfall.dry(), :seepage_face, 24 * hour))
+  run = finished(setup_of(layers, Schedule.empty(), :seepage_face, 24 * hour))
   expect run.status == :complete
   for index, cell in run.state.column.cells {
     expect is_close(run.state.column.moisture[index].head, cell.depth - 10.0, 1e-3)

@@ -6,7 +6,7 @@ import ./ledger { Ledger }
 import ./model { Detail, Point, Snapshot, Spell }
 import ./pace
 import ./picard { Convergence }
-import ./rain { Rainfall, Shower }
+import ./schedule { Period, Schedule }
 import ./setups { default_setup, finished, hour, minute, second, storm }
 import ./simulation { Setup, Simulation, Tally }
 import ./textures { Texture, is_close }
@@ -81,7 +81,7 @@ test "clay at wilting point takes in a storm slowly" {
 
 test "soil at wilting point draws water up from a water table" {
   layers = [Texture.clay_loam.layer(20.0, :head(-15000.0))]
-  expect_totals(default_setup(layers, Rainfall.dry(), :head(0.0), hour), 0.0, -0.904)
+  expect_totals(default_setup(layers, Schedule.empty(), :head(0.0), hour), 0.0, -0.904)
 }
 
 test "saturated soil drains through a seal at its base" {
@@ -236,10 +236,10 @@ fn expect_to_follow_model(layers: Layers, spells: [Spell], bottom: Bottom, detai
 }
 
 // A dry spell is a gap between the showers, as it is in a scenario.
-fn rainfall_of(spells: [Spell]) -> Rainfall {
-  var rainfall = Rainfall.dry(), start = 0.0
+fn rainfall_of(spells: [Spell]) -> Schedule {
+  var rainfall = Schedule.empty(), start = 0.0
   for spell in spells {
-    shower = Shower { from: time_of(start), to: time_of(start + spell.hours), rate: spell.rain }
+    shower = Period { from: time_of(start), to: time_of(start + spell.hours), rate: spell.rain }
     if spell.rain > 0.0 { expect rainfall.add(shower) }
     start += spell.hours
   }

@@ -1,7 +1,7 @@
 // Columns on which Picard iteration is prone to stall.
 import ./column { Column, Layer }
 import ./flow { Bottom }
-import ./rain { Rainfall, Shower }
+import ./schedule { Period, Schedule }
 import ./setups { default_setup, finished, hour, minute, setup_of, storm }
 import ./simulation { Simulation, Tally }
 import ./soil { Soil }
@@ -9,13 +9,13 @@ import ./textures { Texture, is_close }
 
 test "water rises into clay from a water table" {
   layers = [Texture.clay.layer(30.0, :water_table(20.0))]
-  run = finished(setup_of(layers, Rainfall.dry(), :head(15.0), hour, cell_size: 0.5))
+  run = finished(setup_of(layers, Schedule.empty(), :head(15.0), hour, cell_size: 0.5))
   expect run.status == :complete and run.state.ledger.drainage < 0.0
 }
 
 test "a tight layer drains into a loose one without a struggle" {
   layers = [Texture.silty_clay.layer(5.0, :head(-1.0)), Texture.loam.layer(30.0, :head(-1.0))]
-  setup = setup_of(layers, Rainfall.dry(), :head(0.0), 6 * hour, cell_size: 0.25)
+  setup = setup_of(layers, Schedule.empty(), :head(0.0), 6 * hour, cell_size: 0.25)
   var run = Simulation(setup), tally = Tally {}
   run.run_until(6 * hour, edit tally)
   expect run.status == :complete and tally.kept < 200 and tally.discarded < 10
@@ -27,13 +27,13 @@ test "a water table leaps up through nearly saturated soil" {
     Texture.sandy_clay.layer(47.3, :head(0.0)),
     Texture.loam.layer(47.3, :head(0.0)),
   ]
-  run = finished(setup_of(layers, Rainfall.dry(), :no_flow, minute, cell_size: 0.5))
+  run = finished(setup_of(layers, Schedule.empty(), :no_flow, minute, cell_size: 0.5))
   expect run.status == :complete
 }
 
 test "a water table leaps up through over four meters of clay" {
   layers = [Texture.silty_clay.layer(220.0, :head(0.0)), Texture.clay.layer(220.0, :head(0.0))]
-  expect finished(default_setup(layers, Rainfall.dry(), :no_flow, minute)).status == :complete
+  expect finished(default_setup(layers, Schedule.empty(), :no_flow, minute)).status == :complete
 }
 
 test "the last of a perched water table sinks into clay without a struggle" {
@@ -70,9 +70,9 @@ test "soil that's within rounding of its residual water content wets up" {
 }
 
 test "daily rain that all but saturates the soil leaks too little to stop a run of years" {
-  var rainfall = Rainfall.dry()
+  var rainfall = Schedule.empty()
   for day in 0..3 {
-    expect rainfall.add(Shower { from: 24 * day * hour, to: (24 * day + 20) * hour, rate: 1.0 })
+    expect rainfall.add(Period { from: 24 * day * hour, to: (24 * day + 20) * hour, rate: 1.0 })
   }
 
   var setup =

@@ -4,8 +4,9 @@
 import json { Json }
 import ./column { Column }
 import ./flow { Bottom, Flow }
-import ./rain { Rate, Split }
+import ./rain { Split }
 import ./relax
+import ./schedule { Rate }
 import ./soil { Moisture, Positive }
 
 // A step has settled when two answers in a row agree, so it takes at least two.

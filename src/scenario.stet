@@ -5,7 +5,7 @@ import ./column { Column, Layers, NonNegative }
 import ./flow { Bottom }
 import ./pace
 import ./picard { Convergence }
-import ./rain { Rainfall, Rate, Shower }
+import ./schedule { Period, Rate, Schedule }
 import ./simulation { Setup }
 import ./soil { Positive }
 import ./ticks { Span, Time }
@@ -18,7 +18,7 @@ pub data Invalid { message: Text }
 // The file's own layout.
 data Document {
   layers: Layers,
-  rain: List<Period>,
+  rain: List<Entry>,
   bottom: Bottom,
   duration_h: Positive,
   balance_tolerance_cm: Positive,
@@ -29,7 +29,7 @@ data Document {
   picard: Convergence = Convergence {},
 }
 
-data Period { from_h: NonNegative, to_h: Positive, cm_per_h: Rate }
+data Entry { from_h: NonNegative, to_h: Positive, cm_per_h: Rate }
 data Timestep { min_s: Positive = 1e-4, first_s: Positive? = none, max_s: Positive = 60.0 }
 
 Document is Json
@@ -42,11 +42,11 @@ pub fn parse(source: [u8]) -> Scenario {
   scenario_of(document)
 }
 
-// A shower is its period, with the times rounded to a microsecond.
-spec fn is_shower_of(period: Period, shower: Shower) -> Bool {
-  ticks.from_hours(period.from_h) == shower.from
-    and ticks.from_hours(period.to_h) == shower.to
-    and period.cm_per_h == shower.rate
+// A period is its entry in the file, with the times rounded to a microsecond.
+spec fn is_period_of(entry: Entry, period: Period) -> Bool {
+  ticks.from_hours(entry.from_h) == period.from
+    and ticks.from_hours(entry.to_h) == period.to
+    and entry.cm_per_h == period.rate
 }
 
 fn scenario_of(document: Document) -> Scenario {
@@ -67,15 +67,15 @@ fn scenario_of(document: Document) -> Scenario {
   }
 
   claim if succeeds {
-    result.setup.rainfall.showers.size == document.rain.size
-      and every index, period in document.rain {
-        is_shower_of(period, result.setup.rainfall.showers[index])
+    result.setup.rainfall.periods.size == document.rain.size
+      and every index, entry in document.rain {
+        is_period_of(entry, result.setup.rainfall.periods[index])
       }
   }
 
   setup = Setup {
     column: column_of(document),
-    rainfall: rainfall_of(document.rain),
+    rainfall: schedule_of(document.rain),
     bottom: bottom_of(document),
     duration: span_of("duration_h", ticks.from_hours(document.duration_h)),
     steps: limits_of(document.timestep),
@@ -109,21 +109,21 @@ fn column_of(document: Document) -> Column {
   }
 }
 
-fn rainfall_of(periods: [Period]) -> Rainfall {
-  var rainfall = Rainfall.dry()
-  for index, period in periods {
-    invariant rainfall.showers.size == index
-    invariant every i in 0..index { is_shower_of(periods[i], rainfall.showers[i]) }
+fn schedule_of(entries: [Entry]) -> Schedule {
+  var rates = Schedule.empty()
+  for index, entry in entries {
+    invariant rates.periods.size == index
+    invariant every i in 0..index { is_period_of(entries[i], rates.periods[i]) }
 
-    to = span_of("rain[{index}].to_h", ticks.from_hours(period.to_h))
-    from = ticks.from_hours(period.from_h) else to
+    to = span_of("rain[{index}].to_h", ticks.from_hours(entry.to_h))
+    from = ticks.from_hours(entry.from_h) else to
     if from >= to { fail invalid("rain[{index}]", "must start before it ends") }
-    if not rainfall.add(Shower { from, to, rate: period.cm_per_h }) {
+    if not rates.add(Period { from, to, rate: entry.cm_per_h }) {
       fail invalid("rain[{index}]", "starts before the period above it ends")
     }
   }
 
-  rainfall
+  rates
 }
 
 // A higher head would make a spring, and the surface only lets water in.

@@ -17,9 +17,9 @@ test "the example is read, with defaults for what it leaves out" {
     Texture.clay_loam.layer(25.0, :head(-100.0)),
   ]
   expect setup.column == Column(layers, 0.5)
-  expect setup.rainfall.showers == [
-    Shower { from: 0, to: 2 * hour, rate: 1.0 },
-    Shower { from: 2 * hour, to: 4 * hour, rate: 3.0 },
+  expect setup.rainfall.periods == [
+    Period { from: 0, to: 2 * hour, rate: 1.0 },
+    Period { from: 2 * hour, to: 4 * hour, rate: 3.0 },
   ]
   expect setup.bottom == :free_drainage and setup.duration == 12 * hour
   expect setup.steps == pace.Limits { min: 100, first: second, max: minute }

@@ -4,8 +4,8 @@ import ./column { Column, Layers }
 import ./flow { Bottom }
 import ./pace
 import ./picard { Convergence }
-import ./rain { Rainfall, Rate, Shower }
 import ./scenario
+import ./schedule { Period, Rate, Schedule }
 import ./simulation { Setup, Simulation, Tally }
 import ./ticks { Span }
 
@@ -14,15 +14,15 @@ pub const minute = 60 * second
 pub const hour = 60 * minute
 
 // Rain from the start.
-pub fn storm(rate: Rate, length: Span) -> Rainfall {
-  var rainfall = Rainfall.dry()
-  expect rainfall.add(Shower { from: 0, to: length, rate })
+pub fn storm(rate: Rate, length: Span) -> Schedule {
+  var rainfall = Schedule.empty()
+  expect rainfall.add(Period { from: 0, to: length, rate })
   rainfall
 }
 
 pub fn setup_of(
   layers: Layers,
-  rainfall: Rainfall,
+  rainfall: Schedule,
   bottom: Bottom,
   duration: Span,
   cell_size: F64 = 1.0,
@@ -39,7 +39,7 @@ pub fn setup_of(
 }
 
 // What a scenario file gets if it sets no cell size, timestep or Picard tolerance.
-pub fn default_setup(layers: Layers, rainfall: Rainfall, bottom: Bottom, duration: Span) -> Setup {
+pub fn default_setup(layers: Layers, rainfall: Schedule, bottom: Bottom, duration: Span) -> Setup {
   rest = `"rain": [], "bottom": "no_flow", "duration_h": 1, "balance_tolerance_cm": 0.001,`
     + `"flows_every_h": 1, "profiles_every_h": 1`
   setup = scenario.parse("\{\"layers\": {json.encode(layers)}, {rest}}").setup

@@ -4,13 +4,13 @@ import ./flow { Bottom }
 import ./ledger { Ledger }
 import ./pace { Pace }
 import ./picard { Convergence, Forcing }
-import ./rain { Rainfall }
+import ./schedule { Schedule }
 import ./soil { Positive }
 import ./ticks { Span, Time }
 
 pub data Setup {
   column: Column,
-  rainfall: Rainfall,
+  rainfall: Schedule,
   bottom: Bottom,
   duration: Span,
   steps: pace.Limits,
@@ -78,9 +78,9 @@ fn status_of(state: State, setup: Setup) -> Status {
 // The length of the next step, which won't pass `pause`, the end of the run or a change of rain.
 fn Simulation.next_length(self, pause: Time) -> Span {
   require @state.time < pause, @state.time < @setup.duration
-  claim every shower in @setup.rainfall.showers {
-    not (@state.time < shower.from < @state.time + result)
-      and not (@state.time < shower.to < @state.time + result)
+  claim every period in @setup.rainfall.periods {
+    not (@state.time < period.from < @state.time + result)
+      and not (@state.time < period.to < @state.time + result)
   }
 
   end = min(pause, @setup.duration)
@@ -88,11 +88,11 @@ fn Simulation.next_length(self, pause: Time) -> Span {
   @pace.length(min(end, weather_change) - @state.time)
 }
 
-// Whether the rain that was given for this moment is `rate`.
-spec fn is_rain_at(rainfall: Rainfall, moment: Int, rate: F64) -> Bool {
-  if rainfall.showers.any(shower => shower.from <= moment < shower.to) {
-    every shower in rainfall.showers {
-      if shower.from <= moment < shower.to { rate == shower.rate }
+// Whether the rate that was given for this moment is `rate`.
+spec fn is_rate_at(rates: Schedule, moment: Int, rate: F64) -> Bool {
+  if rates.periods.any(period => period.from <= moment < period.to) {
+    every period in rates.periods {
+      if period.from <= moment < period.to { rate == period.rate }
     }
   } else {
     rate == 0.0
@@ -140,7 +140,7 @@ pub fn Simulation.attempt(edit self, pause: Time) -> Attempt {
       and identical(given.bottom, old @setup.bottom)
       and given.hours == hours
       and every moment in (old @state.time)..(old @state.time) + tried {
-        is_rain_at(old @setup.rainfall, moment, given.rain)
+        is_rate_at(old @setup.rainfall, moment, given.rain)
       }
   }
 

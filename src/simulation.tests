@@ -1,4 +1,4 @@
-import ./rain { Shower }
+import ./schedule { Period }
 import ./setups { finished, hour, minute, second, setup_of, storm }
 import ./textures { Texture, is_close }
 
@@ -25,9 +25,9 @@ test "a storm's rain is all accounted for" {
 }
 
 test "no step skips a shower, however short" {
-  var rainfall = Rainfall.dry()
-  expect rainfall.add(Shower { from: hour + 7, to: hour + 8, rate: 3.6e9 })
-  expect rainfall.add(Shower { from: 90 * minute, to: 9 * hour, rate: 0.5 })
+  var rainfall = Schedule.empty()
+  expect rainfall.add(Period { from: hour + 7, to: hour + 8, rate: 3.6e9 })
+  expect rainfall.add(Period { from: 90 * minute, to: 9 * hour, rate: 0.5 })
   run = finished(Setup { ..cloudburst(), rainfall })
   expect run.status == :complete
   expect is_close(run.state.ledger.rain, 1.0 + 0.25, 1e-12)
