@@ -7,14 +7,14 @@ import ./model { Detail, Point, Snapshot, Spell }
 import ./pace
 import ./picard { Convergence }
 import ./schedule { Period, Schedule }
-import ./setups { default_setup, finished, hour, minute, second, storm }
+import ./setups { default_setup, finished, hour, is_accurate, minute, second, storm }
 import ./simulation { Setup, Simulation, Tally }
 import ./textures { Texture, is_close }
 import ./ticks { Time }
 
 fn expect_near(ledger: Ledger, infiltration: F64, drainage: F64) {
-  expect (ledger.infiltration - infiltration).abs() <= 0.05 * infiltration.abs() + 0.02
-  expect (ledger.drainage - drainage).abs() <= 0.05 * drainage.abs() + 0.02
+  expect is_accurate(ledger.infiltration, infiltration)
+  expect is_accurate(ledger.drainage, drainage)
 }
 
 fn expect_totals(setup: Setup, infiltration: F64, drainage: F64) {

@@ -150,6 +150,17 @@ pub fn from_wet_surface(cell: Cell, moisture: Moisture) -> Flow {
   into(cell, cell.soil.at(0.0), moisture)
 }
 
+// The head below which evaporation can't pull the surface.
+pub type DryHead = F64 where it < 0.0, "must be below 0"
+
+pub const default_dry_head = -100_000.0
+
+// What the top cell would take in from a surface at that head, which is negative unless it's drier
+// still. No soil passes noticeably more beyond a suction of 1e30, but the gradient could overflow.
+pub fn from_dry_surface(cell: Cell, moisture: Moisture, head: DryHead) -> Flow {
+  into(cell, cell.soil.at(max(head, -1e30)), moisture)
+}
+
 // What leaves the lowest cell.
 pub fn Bottom.outflow(self, cell: Cell, moisture: Moisture) -> Flow {
   match self {

@@ -1,7 +1,12 @@
-// The water that has crossed the column's two ends since the start, in cm.
+// The water that has entered and left the column since the start, in cm.
+import ./loss { Loss }
 import ./rain { Split }
 
 part proofs/ledger
+
+// All of one kind of loss so far.
+pub type Total { pub readonly potential: F64 = 0.0, pub readonly actual: F64 = 0.0 }
+  claim 0.0 <= @actual <= @potential
 
 pub type Ledger {
   pub readonly initial_storage: F64,
@@ -9,7 +14,8 @@ pub type Ledger {
   pub readonly infiltration: F64 = 0.0,
   pub readonly runoff: F64 = 0.0,
   pub readonly drainage: F64 = 0.0,  // less any that has come up from below
-  pub readonly steps: Size = 0,      // how many these add up, which limits their rounding
+  pub readonly evaporation: Total = Total {},
+  pub readonly steps: Size = 0,  // how many these add up, which limits their rounding
 }
   claim 0.0 <= @infiltration <= @rain
   claim 0.0 <= @runoff <= @rain
@@ -25,6 +31,7 @@ spec fn adds_up(infiltration: F64, runoff: F64, rain: F64, steps: Int) -> Bool {
 
 pub fn Ledger.new(initial_storage: F64) -> Ledger {
   claim result.rain == 0.0 and result.drainage == 0.0 and result.steps == 0
+  claim result.evaporation.potential == 0.0
 
   Ledger { initial_storage }
 }
@@ -32,7 +39,19 @@ pub fn Ledger.new(initial_storage: F64) -> Ledger {
 // The length of a step, which is from a microsecond to a billion hours.
 pub type Hours = F64 where 1e-10 <= it <= 1e9
 
-pub fn Ledger.record(edit self, surface: Split, drainage: F64, hours: Hours) {
+pub spec fn Total.is_at_least(self, earlier: Total) -> Bool {
+  @potential >= earlier.potential and @actual >= earlier.actual
+}
+
+fn Total.after(self, loss: Loss, hours: Hours) -> Total {
+  claim result.is_at_least(self)
+
+  proof part_stays_within(@actual, @potential, loss.actual, loss.potential, hours)
+  Total { potential: @potential + loss.potential * hours, actual: @actual + loss.actual * hours }
+}
+
+pub fn Ledger.record(edit self, surface: Split, drainage: F64, evaporation: Loss, hours: Hours) {
+  claim @evaporation.is_at_least(old @evaporation)
   claim @rain >= old @rain and @infiltration >= old @infiltration and @runoff >= old @runoff
   claim if drainage == 0.0 and old @drainage == 0.0 { @drainage == 0.0 }
   claim if not (drainage < 0.0) { @drainage >= old @drainage or @drainage.is_nan() }
@@ -45,6 +64,7 @@ pub fn Ledger.record(edit self, surface: Split, drainage: F64, hours: Hours) {
   @infiltration += surface.infiltration * hours
   @runoff += surface.runoff * hours
   @drainage += drainage * hours
+  @evaporation = @evaporation.after(evaporation, hours)
   @steps += 1
 }
 
@@ -53,22 +73,23 @@ pub fn Ledger.record(edit self, surface: Split, drainage: F64, hours: Hours) {
 pub fn Ledger.mismatch(self, storage: F64) -> F64 {
   claim if @drainage.is_nan() { result.is_nan() }
 
-  (storage - @initial_storage) - (@infiltration - @drainage)
+  (storage - @initial_storage) - (@infiltration - @drainage - @evaporation.actual)
 }
 
 test "the mismatch is the change in storage that the flows don't explain" {
   var ledger = Ledger(10.0)
-  ledger.record(Split(4.0, 3.0), 1.0, 0.5)
-  ledger.record(Split(0.0, 3.0), -0.25, 1.0)
+  ledger.record(Split(4.0, 3.0), 1.0, Loss(0.5, 9.0), 0.5)
+  ledger.record(Split(0.0, 3.0), -0.25, Loss(0.5, 0.125), 1.0)
   expect ledger == Ledger {
     initial_storage: 10.0,
     rain: 2.0,
     infiltration: 1.5,
     runoff: 0.5,
     drainage: 0.25,
+    evaporation: Total { potential: 0.75, actual: 0.375 },
     steps: 2,
   }
 
-  expect ledger.mismatch(11.25) == 0.0
-  expect ledger.mismatch(11.0) == -0.25
+  expect ledger.mismatch(10.875) == 0.0
+  expect ledger.mismatch(10.625) == -0.25
 }

@@ -3,7 +3,8 @@
 // with the flows taken at the end of the step.
 import json { Json }
 import ./column { Column }
-import ./flow { Bottom, Flow }
+import ./flow { Bottom, DryHead, Flow }
+import ./loss { Loss }
 import ./rain { Split }
 import ./relax
 import ./schedule { Rate }
@@ -26,10 +27,16 @@ pub data Convergence {
 Convergence is Json { head as "head_cm" }
 
 // What a step has to meet at the two ends of the column, and for how long.
-pub data Forcing { rain: Rate, bottom: Bottom, hours: F64 }
+pub data Forcing {
+  rain: Rate,
+  evaporation: Rate = 0.0,  // the potential rate
+  dry_head: DryHead = flow.default_dry_head,
+  bottom: Bottom,
+  hours: F64,
+}
 
 // The column at the end of a step, and the flows during it, in cm/h.
-pub data Step { column: Column, surface: Split, drainage: F64, iterations: Int }
+pub data Step { column: Column, surface: Split, evaporation: Loss, drainage: F64, iterations: Int }
 
 // `depth` is that of the highest cell that was still changing.
 pub type Outcome = settled(Step) | unsettled(depth: F64)
@@ -64,6 +71,7 @@ pub fn solve(start: Column, forcing: Forcing, convergence: Convergence) -> Outco
   claim if result is :settled(step) {
     last propose(_, previous, _) returned answer
       and identical(step.surface, answer.surface)
+      and identical(step.evaporation, answer.evaporation)
       and identical(step.drainage, answer.drainage)
       and previous.moisture.size == step.column.moisture.size
       and answer.changes.size == step.column.moisture.size
@@ -75,6 +83,8 @@ pub fn solve(start: Column, forcing: Forcing, convergence: Convergence) -> Outco
   claim if result is :settled(step) {
     identical(step.column.cells, start.cells) and step.surface.rain == forcing.rain
   }
+
+  claim if result is :settled(step) { step.evaporation.potential == forcing.evaporation }
 
   claim if result is :settled(step) { forcing.bottom.may_pass(step.drainage) }
 
@@ -120,8 +130,8 @@ pub fn solve(start: Column, forcing: Forcing, convergence: Convergence) -> Outco
     if restless_depth is some(depth) {
       if is_last { return :unsettled(depth) }
     } else if iterations >= 2 and stride == 1.0 and is_tight {
-      Proposal { surface, drainage, .. } = take proposal
-      return :settled(Step { column: guess, surface, drainage, iterations })
+      Proposal { surface, evaporation, drainage, .. } = take proposal
+      return :settled(Step { column: guess, surface, evaporation, drainage, iterations })
     }
 
     was_calm = restless_depth is none
@@ -140,26 +150,27 @@ fn Convergence.is_met(self, before: Moisture, after: Moisture, change: F64) -> B
 
 // The answer to one iteration's linear equations: a change for each head, and the flows at the
 // ends.
-data Proposal { changes: List<F64>, surface: Split, drainage: F64 }
+data Proposal { changes: List<F64>, surface: Split, evaporation: Loss, drainage: F64 }
 
 // What a cell and all those below it take in through its top face, if its head rises by x:
 // base + slope * x.
 data Demand { base: F64, slope: F64 }
 
 // The equations are tridiagonal. They're eliminated from the bottom up, which leaves one equation
-// at the surface. Whether the soil takes all of the rain can then be read off, with no second
-// solve.
+// at the surface. How much evaporates, and whether the soil takes all of the rain, can then be read
+// off, with no second solve.
 fn propose(start: Column, guess: Column, forcing: Forcing) -> Proposal {
   claim result.changes.size == start.cells.size
-  claim result.surface.rain == forcing.rain
+  claim result.surface.rain == forcing.rain and result.evaporation.potential == forcing.evaporation
   claim forcing.bottom.may_pass(result.drainage)
 
   outflows = outflows_of(guess, forcing.bottom)
   demands = demands_of(start, guess, outflows, forcing.hours)
 
+  evaporation = evaporation_from(guess, demands[0], forcing)
   wet_surface = flow.from_wet_surface(guess.cells[0], guess.moisture[0])
   wet_change = demands[0].change_for(wet_surface.rate, wet_surface.push_back)
-  intake = wet_surface.rate - wet_surface.push_back * wet_change
+  intake = wet_surface.rate - wet_surface.push_back * wet_change + evaporation.actual
   surface = Split(forcing.rain, intake)
 
   // An intake below 0 means that the guess has too much pressure. The surface has to relieve it, as
@@ -167,7 +178,7 @@ fn propose(start: Column, guess: Column, forcing: Forcing) -> Proposal {
   var change = if intake <= forcing.rain {
     wet_change
   } else {
-    demands[0].change_for(surface.infiltration, 0.0)
+    demands[0].change_for(surface.infiltration - evaporation.actual, 0.0)
   }
 
   var changes: List<F64> = [change]
@@ -179,7 +190,17 @@ fn propose(start: Column, guess: Column, forcing: Forcing) -> Proposal {
 
   lowest = outflows[outflows.size - 1]
   drainage = forcing.bottom.allowed(lowest.rate + lowest.push * change)
-  Proposal { changes, surface, drainage }
+  Proposal { changes, surface, evaporation, drainage }
+}
+
+// No more evaporates than the rain and the soil would supply with the surface at its dry head.
+fn evaporation_from(guess: Column, top: Demand, forcing: Forcing) -> Loss {
+  claim result.potential == forcing.evaporation
+
+  if forcing.evaporation == 0.0 { return Loss.zero() }
+  dry_surface = flow.from_dry_surface(guess.cells[0], guess.moisture[0], forcing.dry_head)
+  dry_change = top.change_for(dry_surface.rate, dry_surface.push_back)
+  Loss(forcing.evaporation, forcing.rain - (dry_surface.rate - dry_surface.push_back * dry_change))
 }
 
 // The flow out of the bottom of each cell.

@@ -2,7 +2,7 @@
 import json { Json }
 import math
 import ./column { Column, Layers, NonNegative }
-import ./flow { Bottom }
+import ./flow { Bottom, DryHead }
 import ./pace
 import ./picard { Convergence }
 import ./schedule { Period, Rate, Schedule }
@@ -19,6 +19,8 @@ pub data Invalid { message: Text }
 data Document {
   layers: Layers,
   rain: List<Entry>,
+  evaporation: List<Entry> = [],
+  dry_surface_head_cm: DryHead = flow.default_dry_head,
   bottom: Bottom,
   duration_h: Positive,
   balance_tolerance_cm: Positive,
@@ -49,6 +51,11 @@ spec fn is_period_of(entry: Entry, period: Period) -> Bool {
     and entry.cm_per_h == period.rate
 }
 
+spec fn is_schedule_of(entries: [Entry], rates: Schedule) -> Bool {
+  rates.periods.size == entries.size
+    and every index, entry in entries { is_period_of(entry, rates.periods[index]) }
+}
+
 fn scenario_of(document: Document) -> Scenario {
   claim if succeeds {
     identical(result.setup.bottom, document.bottom)
@@ -67,15 +74,16 @@ fn scenario_of(document: Document) -> Scenario {
   }
 
   claim if succeeds {
-    result.setup.rainfall.periods.size == document.rain.size
-      and every index, entry in document.rain {
-        is_period_of(entry, result.setup.rainfall.periods[index])
-      }
+    is_schedule_of(document.rain, result.setup.rainfall)
+      and is_schedule_of(document.evaporation, result.setup.evaporation)
+      and result.setup.dry_head == document.dry_surface_head_cm
   }
 
   setup = Setup {
     column: column_of(document),
-    rainfall: schedule_of(document.rain),
+    rainfall: schedule_of("rain", document.rain),
+    evaporation: schedule_of("evaporation", document.evaporation),
+    dry_head: document.dry_surface_head_cm,
     bottom: bottom_of(document),
     duration: span_of("duration_h", ticks.from_hours(document.duration_h)),
     steps: limits_of(document.timestep),
@@ -109,24 +117,29 @@ fn column_of(document: Document) -> Column {
   }
 }
 
-fn schedule_of(entries: [Entry]) -> Schedule {
+fn schedule_of(field: Str, entries: [Entry]) -> Schedule {
+  claim if succeeds { is_schedule_of(entries, result) }
+
   var rates = Schedule.empty()
   for index, entry in entries {
     invariant rates.periods.size == index
     invariant every i in 0..index { is_period_of(entries[i], rates.periods[i]) }
 
-    to = span_of("rain[{index}].to_h", ticks.from_hours(entry.to_h))
+    to = span_of("{field}[{index}].to_h", ticks.from_hours(entry.to_h))
     from = ticks.from_hours(entry.from_h) else to
-    if from >= to { fail invalid("rain[{index}]", "must start before it ends") }
+    if from >= to {
+      fail invalid("{field}[{index}]", "must start before it ends")
+    }
+
     if not rates.add(Period { from, to, rate: entry.cm_per_h }) {
-      fail invalid("rain[{index}]", "starts before the period above it ends")
+      fail invalid("{field}[{index}]", "starts before the period above it ends")
     }
   }
 
   rates
 }
 
-// A higher head would make a spring, and the surface only lets water in.
+// A higher head would make a spring, and no water seeps out of the surface.
 fn bottom_of(document: Document) -> Bottom {
   depth = math.sum_of(document.layers, layer => F64(layer.thickness))
   if document.bottom is :head(head) and head > depth * (1.0 + 1e-12) {

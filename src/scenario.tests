@@ -109,3 +109,32 @@ test "a mistake in the settings is refused" {
   expect refusal(`"bottom"`, `"picard": {"max_iterations": 1}, "bottom"`)
     == "picard.max_iterations: must be at least 2"
 }
+
+fn refusal_of(member: Str) -> Text { refusal(`"bottom"`, member + `, "bottom"`) }
+
+const noon = `{"from_h": 1, "to_h": 3, "cm_per_h": 0.05}`
+
+test "evaporation is read, and may overlap the rain" {
+  plain = parse(example).setup
+  expect plain.evaporation.periods == [] and plain.dry_head == -100_000.0
+
+  setup = parse_adding("\"evaporation\": [{noon}], \"dry_surface_head_cm\": -5").setup
+  expect setup.evaporation.periods == [Period { from: hour, to: 3 * hour, rate: 0.05 }]
+  expect setup.dry_head == -5.0
+}
+
+test "potential rates follow the rain's rules" {
+  field = "evaporation"
+  (periods, message) = each(
+    ("[{noon}, {noon}]", "[1]: starts before the period above it ends"),
+    ("[{noon.replace("3", "1")}]", "[0]: must start before it ends"),
+    ("[{noon.replace("3", "1e10")}]", "[0].to_h: must be from a microsecond to a billion hours"),
+    ("[{noon.replace("0.05", "-1")}]", "[0].cm_per_h: can't be negative"),
+  )
+  expect refusal_of("\"{field}\": {periods}") == field + message
+}
+
+test "a dry head has to be a suction" {
+  expect refusal_of(`"dry_surface_head_cm": ` + each("0", "-0.0", "1000"))
+    == "dry_surface_head_cm: must be below 0"
+}

@@ -13,11 +13,19 @@ pub const second = 1_000_000
 pub const minute = 60 * second
 pub const hour = 60 * minute
 
+// One rate from the start.
+pub fn steady(rate: Rate, length: Span) -> Schedule {
+  var rates = Schedule.empty()
+  expect rates.add(Period { from: 0, to: length, rate })
+  rates
+}
+
 // Rain from the start.
-pub fn storm(rate: Rate, length: Span) -> Schedule {
-  var rainfall = Schedule.empty()
-  expect rainfall.add(Period { from: 0, to: length, rate })
-  rainfall
+pub fn storm(rate: Rate, length: Span) -> Schedule { steady(rate, length) }
+
+// Whether a total is within the allowance of rule 7 in NOTES.md.
+pub fn is_accurate(total: F64, right: F64) -> Bool {
+  (total - right).abs() <= 0.05 * right.abs() + 0.02
 }
 
 pub fn setup_of(

@@ -1,7 +1,8 @@
 // A run from start to end, one timestep at a time. This decides what's kept, and when to stop.
 import ./column { Column }
-import ./flow { Bottom }
-import ./ledger { Ledger }
+import ./flow { Bottom, DryHead }
+import ./ledger { Ledger, Total }
+import ./loss { Loss }
 import ./pace { Pace }
 import ./picard { Convergence, Forcing }
 import ./schedule { Schedule }
@@ -11,6 +12,8 @@ import ./ticks { Span, Time }
 pub data Setup {
   column: Column,
   rainfall: Schedule,
+  evaporation: Schedule = Schedule.empty(),  // the potential rate
+  dry_head: DryHead = flow.default_dry_head,
   bottom: Bottom,
   duration: Span,
   steps: pace.Limits,
@@ -53,8 +56,10 @@ pub type Simulation {
 
 // The change in stored water matches what entered minus what left. This is false of a NaN.
 spec fn is_balanced(state: State, tolerance: F64) -> Bool {
-  stored = state.column.storage() - state.ledger.initial_storage
-  (stored - (state.ledger.infiltration - state.ledger.drainage)).abs() <= tolerance
+  totals = state.ledger
+  stored = state.column.storage() - totals.initial_storage
+  kept = totals.infiltration - totals.drainage - totals.evaporation.actual
+  (stored - kept).abs() <= tolerance
 }
 
 pub fn Simulation.new(take setup: Setup) -> Simulation {
@@ -75,17 +80,23 @@ fn status_of(state: State, setup: Setup) -> Status {
   if state.time == setup.duration { :complete } else { :running }
 }
 
-// The length of the next step, which won't pass `pause`, the end of the run or a change of rain.
+// No period starts or ends between these two times.
+spec fn is_steady(rates: Schedule, from: Int, to: Int) -> Bool {
+  every period in rates.periods {
+    not (from < period.from < to) and not (from < period.to < to)
+  }
+}
+
+// The length of the next step, which won't pass `pause`, the end of the run or a change of weather.
 fn Simulation.next_length(self, pause: Time) -> Span {
   require @state.time < pause, @state.time < @setup.duration
-  claim every period in @setup.rainfall.periods {
-    not (@state.time < period.from < @state.time + result)
-      and not (@state.time < period.to < @state.time + result)
-  }
+  claim is_steady(@setup.rainfall, @state.time, @state.time + result)
+  claim is_steady(@setup.evaporation, @state.time, @state.time + result)
 
-  end = min(pause, @setup.duration)
-  weather_change = @setup.rainfall.spell_at(@state.time).until else end
-  @pace.length(min(end, weather_change) - @state.time)
+  var end = min(pause, @setup.duration)
+  end = min(end, @setup.rainfall.spell_at(@state.time).until else end)
+  end = min(end, @setup.evaporation.spell_at(@state.time).until else end)
+  @pace.length(end - @state.time)
 }
 
 // Whether the rate that was given for this moment is `rate`.
@@ -99,6 +110,11 @@ spec fn is_rate_at(rates: Schedule, moment: Int, rate: F64) -> Bool {
   }
 }
 
+spec fn has_grown_by(was: Total, loss: Loss, hours: F64, now: Total) -> Bool {
+  identical(now.potential, was.potential + loss.potential * hours)
+    and identical(now.actual, was.actual + loss.actual * hours)
+}
+
 // Whether `after` has this step's column, and each total has grown by this step's flow.
 spec fn is_outcome(before: State, step: picard.Step, hours: F64, after: State) -> Bool {
   (was, now) = (before.ledger, after.ledger)
@@ -108,6 +124,7 @@ spec fn is_outcome(before: State, step: picard.Step, hours: F64, after: State) -
     and identical(now.infiltration, was.infiltration + step.surface.infiltration * hours)
     and identical(now.runoff, was.runoff + step.surface.runoff * hours)
     and identical(now.drainage, was.drainage + step.drainage * hours)
+    and has_grown_by(was.evaporation, step.evaporation, hours, now.evaporation)
     and now.steps == was.steps + 1
 }
 
@@ -116,6 +133,7 @@ spec fn is_later(now: Ledger, was: Ledger, bottom: Bottom) -> Bool {
   now.rain >= was.rain
     and now.infiltration >= was.infiltration
     and now.runoff >= was.runoff
+    and now.evaporation.is_at_least(was.evaporation)
     and (bottom is :head(_) or now.drainage >= was.drainage or now.drainage.is_nan())
 }
 
@@ -138,9 +156,11 @@ pub fn Simulation.attempt(edit self, pause: Time) -> Attempt {
     identical(start, old @state.column)
       and identical(tolerances, old @setup.convergence)
       and identical(given.bottom, old @setup.bottom)
+      and given.dry_head == old @setup.dry_head
       and given.hours == hours
       and every moment in (old @state.time)..(old @state.time) + tried {
         is_rate_at(old @setup.rainfall, moment, given.rain)
+          and is_rate_at(old @setup.evaporation, moment, given.evaporation)
       }
   }
 
@@ -148,6 +168,7 @@ pub fn Simulation.attempt(edit self, pause: Time) -> Attempt {
   claim if result is :kept {
     last picard.solve(_, given, _) returned :settled(answer)
       and answer.surface.rain == given.rain
+      and answer.evaporation.potential == given.evaporation
       and is_outcome(old @state, answer, hours, @state)
   }
 
@@ -170,7 +191,14 @@ pub fn Simulation.attempt(edit self, pause: Time) -> Attempt {
 
   length = @next_length(pause)
   rain = @setup.rainfall.spell_at(@state.time).rate
-  forcing = Forcing { rain, bottom: @setup.bottom, hours: ticks.hours(length) }
+  forcing = Forcing {
+    rain,
+    evaporation: @setup.evaporation.spell_at(@state.time).rate,
+    dry_head: @setup.dry_head,
+    bottom: @setup.bottom,
+    hours: ticks.hours(length),
+  }
+
   match take picard.solve(@state.column, forcing, @setup.convergence) {
     :settled(step) => {
       @pace.grow(step.iterations)
@@ -181,7 +209,7 @@ pub fn Simulation.attempt(edit self, pause: Time) -> Attempt {
       change_of_rain = @setup.rainfall.spell_at(@state.time).rate - rain
       @pace.keep_up_with(turnover + change_of_rain.abs())
 
-      @state.ledger.record(step.surface, step.drainage, forcing.hours)
+      @state.ledger.record(step.surface, step.drainage, step.evaporation, forcing.hours)
       @state.column = step.column
       @status = status_of(@state, @setup)
       :kept
