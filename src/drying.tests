@@ -2,7 +2,8 @@
 import ./column { Layers }
 import ./flow { Bottom }
 import ./ledger { Ledger }
-import ./schedule { Schedule }
+import ./roots { Roots }
+import ./schedule { Period, Schedule }
 import ./setups { default_setup, finished, hour, is_accurate, steady, storm }
 import ./simulation { Setup, Simulation, Tally }
 import ./textures { Texture, is_close }
@@ -13,6 +14,10 @@ fn rainless(layers: Layers, bottom: Bottom, hours: Int) -> Setup {
 
 fn in_sun(setup: Setup, rate: F64) -> Setup {
   Setup { ..setup, evaporation: steady(rate, setup.duration) }
+}
+
+fn planted(setup: Setup, rate: F64, roots: Roots) -> Setup {
+  Setup { ..setup, transpiration: steady(rate, setup.duration), roots }
 }
 
 fn totals_of(setup: Setup) -> Ledger {
@@ -44,16 +49,21 @@ test "a water table feeds a steady evaporation" {
 test "flooded soil evaporates all that it could, and that rain counts as having soaked in" {
   layers = [Texture.silt_loam.layer(20.0, :head(0.0))]
   setup = default_setup(layers, storm(1.0, 10 * hour), :seepage_face, 10 * hour)
-  totals = totals_of(in_sun(setup, 0.05))
+  totals = totals_of(planted(in_sun(setup, 0.05), 0.04, Roots { depth: 20.0 }))
+  expect totals.transpiration.actual == 0.0 and is_close(totals.transpiration.potential, 0.4, 1e-9)
   expect is_close(totals.infiltration, 5.0, 1e-6) and is_close(totals.runoff, 5.0, 1e-6)
   expect is_close(totals.drainage, 4.5, 1e-6) and is_close(totals.evaporation.actual, 0.5, 1e-9)
 }
 
 test "soil that's drier than the dry head neither evaporates nor draws water from the air" {
   setup = rainless([Texture.silty_clay_loam.layer(20.0, :head(-15000.0))], :no_flow, 48)
-  run = finished(Setup { ..in_sun(setup, 0.03), dry_head: -1000.0 })
+  run = finished(Setup {
+    ..planted(in_sun(setup, 0.03), 0.03, Roots { depth: 15.0 }),
+    dry_head: -1000.0,
+  })
+
   totals = run.state.ledger
-  expect run.status == :complete
+  expect run.status == :complete and totals.transpiration.actual == 0.0
   expect totals.evaporation.actual == 0.0 and totals.infiltration == 0.0 and totals.drainage == 0.0
   expect is_close(run.state.column.storage(), setup.column.storage(), 1e-9)
 }
@@ -70,4 +80,85 @@ test "the driest head that can be written gives much the same as the default" {
   setup = in_sun(rainless([each(Texture.all).layer(5.0, :head(-30.0))], :no_flow, 2), 1.0)
   driest = totals_of(Setup { ..setup, dry_head: -F64.max_value() }).evaporation.actual
   expect is_close(driest, totals_of(setup).evaporation.actual, 0.02)
+}
+
+test "roots dry a closed column to their last stress head, and no further" {
+  setup = rainless([Texture.sandy_loam.layer(10.0, :head(-50.0))], :no_flow, 480)
+  roots = Roots { depth: 10.0, stress_heads: [0.0, -1.0, -500.0, -16000.0] }
+  run = finished(planted(setup, 0.02, roots))
+  totals = run.state.ledger
+  expect run.status == :complete and (totals.transpiration.actual - 1.0188).abs() <= 0.0001
+  expect totals.evaporation.actual == 0.0 and totals.infiltration == 0.0 and totals.drainage == 0.0
+  expect run.state.column.moisture.all(moisture => is_close(moisture.head, -16000.0, 0.001))
+}
+
+// From 6 to 18 h of each day.
+fn by_day(rate: F64, days: Int) -> Schedule {
+  var rates = Schedule.empty()
+  for day in 0..days {
+    expect rates.add(Period { from: (24 * day + 6) * hour, to: (24 * day + 18) * hour, rate })
+  }
+
+  rates
+}
+
+fn only(period: Period) -> Schedule {
+  var rates = Schedule.empty()
+  expect rates.add(period)
+  rates
+}
+
+test "a crop on two layers gets through ten days and a storm" {
+  set_time_limit(120s)
+  layers = [
+    Texture.sandy_loam.layer(15.0, :head(-100.0)),
+    Texture.clay_loam.layer(35.0, :head(-100.0)),
+  ]
+  rainfall = only(Period { from: 130 * hour, to: 132 * hour, rate: 4.0 })
+  totals = totals_of(Setup {
+    ..default_setup(layers, rainfall, :free_drainage, 240 * hour),
+    evaporation: by_day(0.02, 10),
+    transpiration: by_day(0.05, 10),
+    roots: Roots { depth: 32.3, shape: :tapered },
+  })
+
+  expect is_accurate(totals.infiltration, 6.23) and is_accurate(totals.drainage, 1.12)
+  expect is_accurate(totals.evaporation.actual, 0.64)
+  expect is_accurate(totals.transpiration.actual, 4.11)
+}
+
+// Water can't move in this soil, so whatever a cell loses is the roots' doing.
+test "no water leaves soil that's below the roots, too wet or too dry" {
+  layers = [-9.0, -100.0, -8100.0, -100.0].map(head => {
+    Texture.loam.sealed_layer(2.0, :head(head), 1e15)
+  })
+
+  setup = planted(rainless(layers, :no_flow, 4), 0.03, Roots { depth: 6.0 })
+  run = finished(setup)
+  expect run.status == :complete and is_close(run.state.ledger.transpiration.actual, 0.04, 1e-9)
+  for index, cell in setup.column.cells {
+    lost =
+      setup.column.moisture[index].water_content - run.state.column.moisture[index].water_content
+    expect (lost - if cell.layer == 2 { 0.02 } else { 0.0 }).abs() < 1e-9
+  }
+}
+
+test "no step skips a period of either loss, however short" {
+  totals = totals_of(Setup {
+    ..rainless([Texture.loam.layer(10.0, :head(-50.0))], :no_flow, 2),
+    evaporation: only(Period { from: hour + 7, to: hour + 3607, rate: 1.0 }),
+    transpiration: only(Period { from: hour + 907, to: hour + 8107, rate: 1.0 }),
+    roots: Roots { depth: 10.0 },
+  })
+
+  expect is_close(totals.evaporation.actual, 1e-6, 1e-9)
+  expect is_close(totals.transpiration.actual, 2e-6, 1e-9)
+}
+
+test "plants that wilt all at once do so without a struggle" {
+  setup = rainless([each(Texture.all).layer(4.0, :head(-300.0))], :no_flow, 4)
+  roots = Roots { depth: 3.0, stress_heads: [-10.0, -25.0, -400.0, -400.01] }
+  var run = Simulation(planted(setup, 0.05, roots)), tally = Tally {}
+  run.run_until(4 * hour, edit tally)
+  expect run.status == :complete and tally.discarded == 0 and run.state.mismatch().abs() < 1e-7
 }

@@ -15,6 +15,7 @@ pub type Ledger {
   pub readonly runoff: F64 = 0.0,
   pub readonly drainage: F64 = 0.0,  // less any that has come up from below
   pub readonly evaporation: Total = Total {},
+  pub readonly transpiration: Total = Total {},
   pub readonly steps: Size = 0,  // how many these add up, which limits their rounding
 }
   claim 0.0 <= @infiltration <= @rain
@@ -31,7 +32,7 @@ spec fn adds_up(infiltration: F64, runoff: F64, rain: F64, steps: Int) -> Bool {
 
 pub fn Ledger.new(initial_storage: F64) -> Ledger {
   claim result.rain == 0.0 and result.drainage == 0.0 and result.steps == 0
-  claim result.evaporation.potential == 0.0
+  claim result.evaporation.potential == 0.0 and result.transpiration.potential == 0.0
 
   Ledger { initial_storage }
 }
@@ -50,8 +51,16 @@ fn Total.after(self, loss: Loss, hours: Hours) -> Total {
   Total { potential: @potential + loss.potential * hours, actual: @actual + loss.actual * hours }
 }
 
-pub fn Ledger.record(edit self, surface: Split, drainage: F64, evaporation: Loss, hours: Hours) {
+pub fn Ledger.record(
+  edit self,
+  surface: Split,
+  drainage: F64,
+  evaporation: Loss,
+  transpiration: Loss,
+  hours: Hours,
+) {
   claim @evaporation.is_at_least(old @evaporation)
+  claim @transpiration.is_at_least(old @transpiration)
   claim @rain >= old @rain and @infiltration >= old @infiltration and @runoff >= old @runoff
   claim if drainage == 0.0 and old @drainage == 0.0 { @drainage == 0.0 }
   claim if not (drainage < 0.0) { @drainage >= old @drainage or @drainage.is_nan() }
@@ -65,6 +74,7 @@ pub fn Ledger.record(edit self, surface: Split, drainage: F64, evaporation: Loss
   @runoff += surface.runoff * hours
   @drainage += drainage * hours
   @evaporation = @evaporation.after(evaporation, hours)
+  @transpiration = @transpiration.after(transpiration, hours)
   @steps += 1
 }
 
@@ -73,13 +83,14 @@ pub fn Ledger.record(edit self, surface: Split, drainage: F64, evaporation: Loss
 pub fn Ledger.mismatch(self, storage: F64) -> F64 {
   claim if @drainage.is_nan() { result.is_nan() }
 
-  (storage - @initial_storage) - (@infiltration - @drainage - @evaporation.actual)
+  (storage - @initial_storage)
+    - (@infiltration - @drainage - @evaporation.actual - @transpiration.actual)
 }
 
 test "the mismatch is the change in storage that the flows don't explain" {
   var ledger = Ledger(10.0)
-  ledger.record(Split(4.0, 3.0), 1.0, Loss(0.5, 9.0), 0.5)
-  ledger.record(Split(0.0, 3.0), -0.25, Loss(0.5, 0.125), 1.0)
+  ledger.record(Split(4.0, 3.0), 1.0, Loss(0.5, 9.0), Loss(1.0, 0.25), 0.5)
+  ledger.record(Split(0.0, 3.0), -0.25, Loss(0.5, 0.125), Loss(2.0, -1.0), 1.0)
   expect ledger == Ledger {
     initial_storage: 10.0,
     rain: 2.0,
@@ -87,9 +98,10 @@ test "the mismatch is the change in storage that the flows don't explain" {
     runoff: 0.5,
     drainage: 0.25,
     evaporation: Total { potential: 0.75, actual: 0.375 },
+    transpiration: Total { potential: 2.5, actual: 0.125 },
     steps: 2,
   }
 
-  expect ledger.mismatch(10.875) == 0.0
-  expect ledger.mismatch(10.625) == -0.25
+  expect ledger.mismatch(10.75) == 0.0
+  expect ledger.mismatch(10.5) == -0.25
 }

@@ -1,12 +1,13 @@
 // One timestep of the Richards equation, by the modified Picard iteration of Celia, Bouloutas and
-// Zarba (1990). Each cell's gain of water over the step has to equal its inflow less its outflow,
-// with the flows taken at the end of the step.
+// Zarba (1990). Each cell's gain of water over the step has to equal its inflow less its outflow
+// and what the roots draw, all taken at the end of the step.
 import json { Json }
-import ./column { Column }
+import ./column { Cell, Column }
 import ./flow { Bottom, DryHead, Flow }
 import ./loss { Loss }
 import ./rain { Split }
 import ./relax
+import ./roots { Roots }
 import ./schedule { Rate }
 import ./soil { Moisture, Positive }
 
@@ -26,17 +27,26 @@ pub data Convergence {
 
 Convergence is Json { head as "head_cm" }
 
-// What a step has to meet at the two ends of the column, and for how long.
+// What a step has to meet at the two ends of the column and among the roots, and for how long.
 pub data Forcing {
   rain: Rate,
   evaporation: Rate = 0.0,  // the potential rate
   dry_head: DryHead = flow.default_dry_head,
+  transpiration: Rate = 0.0,  // the potential rate
+  roots: Roots? = none,
   bottom: Bottom,
   hours: F64,
 }
 
 // The column at the end of a step, and the flows during it, in cm/h.
-pub data Step { column: Column, surface: Split, evaporation: Loss, drainage: F64, iterations: Int }
+pub data Step {
+  column: Column,
+  surface: Split,
+  evaporation: Loss,
+  transpiration: Loss,
+  drainage: F64,
+  iterations: Int,
+}
 
 // `depth` is that of the highest cell that was still changing.
 pub type Outcome = settled(Step) | unsettled(depth: F64)
@@ -86,6 +96,15 @@ pub fn solve(start: Column, forcing: Forcing, convergence: Convergence) -> Outco
 
   claim if result is :settled(step) { step.evaporation.potential == forcing.evaporation }
 
+  // The roots take what they would from the soil as it is at the end of the step.
+  claim if result is :settled(step) {
+    step.transpiration.potential == forcing.transpiration and match forcing.roots {
+      some(roots) =>
+        identical(step.transpiration, roots.transpiration(step.column, forcing.transpiration))
+      none => step.transpiration.actual == 0.0
+    }
+  }
+
   claim if result is :settled(step) { forcing.bottom.may_pass(step.drainage) }
 
   claim if result is :settled(step) { step.column.is_in_range() }
@@ -100,7 +119,7 @@ pub fn solve(start: Column, forcing: Forcing, convergence: Convergence) -> Outco
     proposal = propose(start, guess, forcing)
     is_last = iterations >= convergence.max_iterations
     stride = if is_last { 1.0 } else { relax.stride(iterations) }
-    var restless_depth: F64? = none, leak = 0.0
+    var restless_depth: F64? = none, leak = 0.0, missed_uptake = 0.0
     for index, cell in start.cells {
       invariant identical(guess.cells, start.cells)
       invariant every i in index..start.cells.size {
@@ -117,21 +136,38 @@ pub fn solve(start: Column, forcing: Forcing, convergence: Convergence) -> Outco
       if not change.is_finite() { return :unsettled(cell.depth) }
 
       before = guess.moisture[index]
-      after = guess.set_head(index, relax.next_head(cell, before, stride * change))
+      head = relax.next_head(cell, before, stride * change)
+      after = guess.set_head(index, forcing.stopped_at_wilting(cell, before.head, head))
       if restless_depth is none and not convergence.is_met(before, after, change) {
         restless_depth = cell.depth
       }
 
       leak += cell.thickness
         * (after.water_content - before.water_content - before.capacity * change)
+
+      expected = forcing.uptake(cell, before.head)
+      missed_uptake += forcing.uptake(cell, after.head).base
+        - (expected.base + expected.slope * change)
     }
 
-    is_tight = leak.abs() <= small_leak or was_calm or is_last
+    // Uptake from wet soil lags an iteration behind the heads, so one more may not be enough for
+    // it.
+    has_caught_up = missed_uptake.abs() * forcing.hours <= small_leak
+    is_tight = (has_caught_up and (leak.abs() <= small_leak or was_calm)) or is_last
     if restless_depth is some(depth) {
       if is_last { return :unsettled(depth) }
     } else if iterations >= 2 and stride == 1.0 and is_tight {
       Proposal { surface, evaporation, drainage, .. } = take proposal
-      return :settled(Step { column: guess, surface, evaporation, drainage, iterations })
+      transpiration = forcing.roots?.transpiration(guess, forcing.transpiration)
+        else Loss(forcing.transpiration, 0.0)
+      return :settled(Step {
+        column: guess,
+        surface,
+        evaporation,
+        transpiration,
+        drainage,
+        iterations,
+      })
     }
 
     was_calm = restless_depth is none
@@ -165,7 +201,7 @@ fn propose(start: Column, guess: Column, forcing: Forcing) -> Proposal {
   claim forcing.bottom.may_pass(result.drainage)
 
   outflows = outflows_of(guess, forcing.bottom)
-  demands = demands_of(start, guess, outflows, forcing.hours)
+  demands = demands_of(start, guess, outflows, forcing)
 
   evaporation = evaporation_from(guess, demands[0], forcing)
   wet_surface = flow.from_wet_surface(guess.cells[0], guess.moisture[0])
@@ -212,7 +248,7 @@ fn outflows_of(column: Column, bottom: Bottom) -> List<Flow> {
   })
 }
 
-fn demands_of(start: Column, guess: Column, outflows: [Flow], hours: F64) -> List<Demand> {
+fn demands_of(start: Column, guess: Column, outflows: [Flow], forcing: Forcing) -> List<Demand> {
   var demands = List<Demand>()
   for index, cell in reverse start.cells {
     moisture = guess.moisture[index]
@@ -228,14 +264,35 @@ fn demands_of(start: Column, guess: Column, outflows: [Flow], hours: F64) -> Lis
 
     // In very dry soil, the water content would round this away.
     gain = (moisture.saturation - start.moisture[index].saturation) * cell.soil.span()
+    uptake = forcing.uptake(cell, moisture.head)
     demands.push(Demand {
-      base: passed_on.base + gain * cell.thickness / hours,
-      slope: passed_on.slope + moisture.capacity * cell.thickness / hours + trace,
+      base: passed_on.base + gain * cell.thickness / forcing.hours + uptake.base,
+      slope: passed_on.slope
+        + moisture.capacity * cell.thickness / forcing.hours
+        + trace
+        + uptake.slope,
     })
   }
 
   demands.reverse()
   demands
+}
+
+// What the roots take from one cell.
+fn Forcing.uptake(self, cell: Cell, head: F64) -> Demand {
+  roots = @roots else return Demand { base: 0.0, slope: 0.0 }
+  Demand {
+    base: @transpiration * roots.draw(cell, head),
+    slope: @transpiration * roots.wilting_slope(cell, head),
+  }
+}
+
+// A guess could hop for ever between full uptake and none. So one that's drying stops where the
+// plants start to wilt, and the next iteration sees their uptake fall.
+fn Forcing.stopped_at_wilting(self, cell: Cell, from: F64, to: F64) -> F64 {
+  roots = @roots else return to
+  dry = roots.stress_heads[2]
+  if to < dry < from and @uptake(cell, dry).base > 0.0 { dry } else { to }
 }
 
 // The same demand, as the cell above feels it through this face.

@@ -19,7 +19,7 @@ test number {
 test "each number goes under its own heading" {
   layers = [Texture.loam.layer(2.0, :water_table(0.0)), Texture.clay.layer(1.0, :head(0.0))]
   var ledger = Ledger(1.0)
-  ledger.record(Split(9.0, 5.0), 3.0, Loss.zero(), 1.0)
+  ledger.record(Split(9.0, 5.0), 3.0, Loss.zero(), Loss.zero(), 1.0)
   state = State { time: 90 * minute, column: Column(layers, 2.0), ledger }
   expect flows_row(state) == "1.5,9,5,4,3,1.24,-1.76\n"
   rows = profile_rows(state).lines()

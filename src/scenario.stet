@@ -5,6 +5,7 @@ import ./column { Column, Layers, NonNegative }
 import ./flow { Bottom, DryHead }
 import ./pace
 import ./picard { Convergence }
+import ./roots { Roots }
 import ./schedule { Period, Rate, Schedule }
 import ./simulation { Setup }
 import ./soil { Positive }
@@ -21,6 +22,8 @@ data Document {
   rain: List<Entry>,
   evaporation: List<Entry> = [],
   dry_surface_head_cm: DryHead = flow.default_dry_head,
+  transpiration: List<Entry> = [],
+  roots: Roots? = none,
   bottom: Bottom,
   duration_h: Positive,
   balance_tolerance_cm: Positive,
@@ -77,13 +80,19 @@ fn scenario_of(document: Document) -> Scenario {
     is_schedule_of(document.rain, result.setup.rainfall)
       and is_schedule_of(document.evaporation, result.setup.evaporation)
       and result.setup.dry_head == document.dry_surface_head_cm
+      and is_schedule_of(document.transpiration, result.setup.transpiration)
+      and identical(result.setup.roots, document.roots)
   }
+
+  claim if document.transpiration.size > 0 and document.roots is none { fails }
 
   setup = Setup {
     column: column_of(document),
     rainfall: schedule_of("rain", document.rain),
     evaporation: schedule_of("evaporation", document.evaporation),
     dry_head: document.dry_surface_head_cm,
+    transpiration: schedule_of("transpiration", document.transpiration),
+    roots: roots_of(document),
     bottom: bottom_of(document),
     duration: span_of("duration_h", ticks.from_hours(document.duration_h)),
     steps: limits_of(document.timestep),
@@ -139,10 +148,26 @@ fn schedule_of(field: Str, entries: [Entry]) -> Schedule {
   rates
 }
 
+// The layers' sum may be rounded down, so this allows a little more.
+fn Document.is_shallower_than(self, length: F64) -> Bool {
+  math.sum_of(@layers, layer => F64(layer.thickness)) * (1.0 + 1e-12) < length
+}
+
+fn roots_of(document: Document) -> Roots? {
+  if document.roots is none and not document.transpiration.is_empty() {
+    fail invalid("roots", "is needed, since transpiration has a period")
+  }
+
+  if document.roots is some(given) and document.is_shallower_than(given.depth) {
+    fail invalid("roots.depth_cm", "can't be more than the column's depth")
+  }
+
+  document.roots
+}
+
 // A higher head would make a spring, and no water seeps out of the surface.
 fn bottom_of(document: Document) -> Bottom {
-  depth = math.sum_of(document.layers, layer => F64(layer.thickness))
-  if document.bottom is :head(head) and head > depth * (1.0 + 1e-12) {
+  if document.bottom is :head(head) and document.is_shallower_than(head) {
     fail invalid("bottom.head_cm", "would put the water table above the surface")
   }
 

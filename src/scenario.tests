@@ -124,7 +124,7 @@ test "evaporation is read, and may overlap the rain" {
 }
 
 test "potential rates follow the rain's rules" {
-  field = "evaporation"
+  field = each("evaporation", "transpiration")
   (periods, message) = each(
     ("[{noon}, {noon}]", "[1]: starts before the period above it ends"),
     ("[{noon.replace("3", "1")}]", "[0]: must start before it ends"),
@@ -137,4 +137,53 @@ test "potential rates follow the rain's rules" {
 test "a dry head has to be a suction" {
   expect refusal_of(`"dry_surface_head_cm": ` + each("0", "-0.0", "1000"))
     == "dry_surface_head_cm: must be below 0"
+}
+
+test "roots are read, with defaults for what they leave out" {
+  setup = parse_adding("\"transpiration\": [{noon}], " + `"roots": {"depth_cm": 40}`).setup
+  expect setup.transpiration.periods == [Period { from: hour, to: 3 * hour, rate: 0.05 }]
+  expect setup.roots
+    == Roots { depth: 40.0, shape: :uniform, stress_heads: [-10.0, -25.0, -400.0, -8000.0] }
+
+  given = `"roots": {"depth_cm": 3, "shape": "tapered", "stress_heads_cm": [0, -1, -2, -3]}`
+  expect parse_adding(given).setup.roots
+    == Roots { depth: 3.0, shape: :tapered, stress_heads: [0.0, -1.0, -2.0, -3.0] }
+}
+
+test "only a period of transpiration needs roots" {
+  expect refusal_of(`"transpiration": []`) == "accepted"
+  expect refusal_of("\"transpiration\": [{noon}]")
+    == "roots: is needed, since transpiration has a period"
+}
+
+test "roots may reach the bottom, however the layers' sum is rounded" {
+  thin = example
+    .replace(`"thickness_cm": 15`, `"thickness_cm": 0.1`)
+    .replace(`"thickness_cm": 25`, `"thickness_cm": 0.7`)
+    .replace(`"bottom"`, `"roots": {"depth_cm": 0.8}, "bottom"`)
+  expect parse(thin).setup.roots?.depth == 0.8
+}
+
+fn refusal_of_roots(members: Str) -> Text { refusal_of(`"roots": {` + members + "}") }
+
+test "impossible roots are refused" {
+  expect refusal_of_roots("") == "roots.depth_cm: is needed"
+  expect refusal_of_roots(`"depth_cm": 0`) == "roots.depth_cm: must be above 0"
+  expect refusal_of_roots(`"depth_cm": 40.001`)
+    == "roots.depth_cm: can't be more than the column's depth"
+  expect refusal_of_roots(`"depth_cm": 9, "shape": "round"`)
+    == "roots.shape: must be uniform or tapered"
+  expect refusal_of_roots(`"depth_cm": 9, "width_cm": 1`).starts_with("roots.width_cm: ")
+}
+
+test "stress heads have to fall from 0 or below" {
+  heads = each("[1, -2, -3, -4]", "[-1, -1, -3, -4]", "[-1, -2, -2, -4]", "[-1, -2, -4, -3]")
+  expect refusal_of_roots(`"depth_cm": 9, "stress_heads_cm": ` + heads)
+    == "roots.stress_heads_cm: must be four strictly falling heads, none above 0"
+}
+
+test "there have to be four stress heads" {
+  (heads, place) = each(("[]", ""), ("[-1, -2, -3]", ""), ("[-1, -2, -3, -4, -5]", "[4]"))
+  expect refusal_of_roots(`"depth_cm": 9, "stress_heads_cm": ` + heads)
+    == "roots.stress_heads_cm{place}: has the wrong number of items"
 }

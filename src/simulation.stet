@@ -5,6 +5,7 @@ import ./ledger { Ledger, Total }
 import ./loss { Loss }
 import ./pace { Pace }
 import ./picard { Convergence, Forcing }
+import ./roots { Roots }
 import ./schedule { Schedule }
 import ./soil { Positive }
 import ./ticks { Span, Time }
@@ -14,6 +15,8 @@ pub data Setup {
   rainfall: Schedule,
   evaporation: Schedule = Schedule.empty(),  // the potential rate
   dry_head: DryHead = flow.default_dry_head,
+  transpiration: Schedule = Schedule.empty(),  // the potential rate
+  roots: Roots? = none,
   bottom: Bottom,
   duration: Span,
   steps: pace.Limits,
@@ -58,7 +61,8 @@ pub type Simulation {
 spec fn is_balanced(state: State, tolerance: F64) -> Bool {
   totals = state.ledger
   stored = state.column.storage() - totals.initial_storage
-  kept = totals.infiltration - totals.drainage - totals.evaporation.actual
+  kept =
+    totals.infiltration - totals.drainage - totals.evaporation.actual - totals.transpiration.actual
   (stored - kept).abs() <= tolerance
 }
 
@@ -92,10 +96,12 @@ fn Simulation.next_length(self, pause: Time) -> Span {
   require @state.time < pause, @state.time < @setup.duration
   claim is_steady(@setup.rainfall, @state.time, @state.time + result)
   claim is_steady(@setup.evaporation, @state.time, @state.time + result)
+  claim is_steady(@setup.transpiration, @state.time, @state.time + result)
 
   var end = min(pause, @setup.duration)
   end = min(end, @setup.rainfall.spell_at(@state.time).until else end)
   end = min(end, @setup.evaporation.spell_at(@state.time).until else end)
+  end = min(end, @setup.transpiration.spell_at(@state.time).until else end)
   @pace.length(end - @state.time)
 }
 
@@ -125,6 +131,7 @@ spec fn is_outcome(before: State, step: picard.Step, hours: F64, after: State) -
     and identical(now.runoff, was.runoff + step.surface.runoff * hours)
     and identical(now.drainage, was.drainage + step.drainage * hours)
     and has_grown_by(was.evaporation, step.evaporation, hours, now.evaporation)
+    and has_grown_by(was.transpiration, step.transpiration, hours, now.transpiration)
     and now.steps == was.steps + 1
 }
 
@@ -134,6 +141,7 @@ spec fn is_later(now: Ledger, was: Ledger, bottom: Bottom) -> Bool {
     and now.infiltration >= was.infiltration
     and now.runoff >= was.runoff
     and now.evaporation.is_at_least(was.evaporation)
+    and now.transpiration.is_at_least(was.transpiration)
     and (bottom is :head(_) or now.drainage >= was.drainage or now.drainage.is_nan())
 }
 
@@ -157,10 +165,12 @@ pub fn Simulation.attempt(edit self, pause: Time) -> Attempt {
       and identical(tolerances, old @setup.convergence)
       and identical(given.bottom, old @setup.bottom)
       and given.dry_head == old @setup.dry_head
+      and identical(given.roots, old @setup.roots)
       and given.hours == hours
       and every moment in (old @state.time)..(old @state.time) + tried {
         is_rate_at(old @setup.rainfall, moment, given.rain)
           and is_rate_at(old @setup.evaporation, moment, given.evaporation)
+          and is_rate_at(old @setup.transpiration, moment, given.transpiration)
       }
   }
 
@@ -169,6 +179,7 @@ pub fn Simulation.attempt(edit self, pause: Time) -> Attempt {
     last picard.solve(_, given, _) returned :settled(answer)
       and answer.surface.rain == given.rain
       and answer.evaporation.potential == given.evaporation
+      and answer.transpiration.potential == given.transpiration
       and is_outcome(old @state, answer, hours, @state)
   }
 
@@ -195,6 +206,8 @@ pub fn Simulation.attempt(edit self, pause: Time) -> Attempt {
     rain,
     evaporation: @setup.evaporation.spell_at(@state.time).rate,
     dry_head: @setup.dry_head,
+    transpiration: @setup.transpiration.spell_at(@state.time).rate,
+    roots: @setup.roots,
     bottom: @setup.bottom,
     hours: ticks.hours(length),
   }
@@ -209,7 +222,9 @@ pub fn Simulation.attempt(edit self, pause: Time) -> Attempt {
       change_of_rain = @setup.rainfall.spell_at(@state.time).rate - rain
       @pace.keep_up_with(turnover + change_of_rain.abs())
 
-      @state.ledger.record(step.surface, step.drainage, step.evaporation, forcing.hours)
+      @state.ledger.record(
+        step.surface, step.drainage, step.evaporation, step.transpiration, forcing.hours,
+      )
       @state.column = step.column
       @status = status_of(@state, @setup)
       :kept
