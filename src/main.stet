@@ -21,7 +21,7 @@ claim never uses files except [
 
 // Simulates rain soaking through a column of layered soil.
 data Options {
-  scenario: cli.File,  // a JSON file that describes the soil, the rain and the tolerances
+  scenario: cli.File,  // a JSON file that describes the soil, the weather and the tolerances
   folder: cli.File,    // where to write flows.csv, profiles.csv and summary.txt
 }
 
@@ -55,7 +55,8 @@ fn simulate_into(folder: Path, take plan: Scenario) -> (Simulation, Tally) {
   }
 
   Scenario { setup, flows_every, profiles_every } = take plan
-  var output = Results.start(folder), run = Simulation(setup), tally = Tally {}
+  var output = Results.start(folder, report.shows_losses(setup))
+  var run = Simulation(setup), tally = Tally {}
   loop {
     time = run.state.time
     is_over = run.status is not :running

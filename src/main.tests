@@ -79,6 +79,61 @@ test "a complete run writes both tables and a summary" with scenarios {
   })
 }
 
+fn flood_with(members: Str) -> Text { flood.replace(`"bottom"`, members + `, "bottom"`) }
+
+const sun = `"evaporation": [{"from_h": 0, "to_h": 2, "cm_per_h": 0.25}]`
+const thirst = `"transpiration": [{"from_h": 0, "to_h": 2, "cm_per_h": 0.125}]`
+
+test "a period of either loss adds both to the flows and the summary" with scenarios {
+  (scenario, last_row, evaporated) = each(
+    (flood_with(sun), "2.5,7.5,3,4.5,2.5,0.8,0,0.5,0.5,0,0", "0.5"),
+    (flood_with(thirst + `, "roots": {"depth_cm": 2}`), "2.5,7.5,2.5,5,2.5,0.8,0,0,0,0.25,0", "0"),
+  )
+  with_tool(() => {
+    write_file("drying.json", scenario)
+    result = run_command("drying.json out")
+    expect result.exit_code == 0 and read_file("out/summary.txt") == result.stdout
+    expect result.stdout.lines()[4..8] == [
+      "drainage        2.5 cm",
+      "evaporation     {evaporated} cm",
+      "transpiration   0 cm",
+      "storage change  0 cm",
+    ]
+
+    flows = read_file("out/flows.csv") else panic("the table should be there")
+    expect flows.lines()[0]
+      == "time_h,rain_cm,infiltration_cm,runoff_cm,drainage_cm,storage_cm,mismatch_cm,"
+        + "potential_evaporation_cm,evaporation_cm,potential_transpiration_cm,transpiration_cm"
+    expect flows.lines()[4] == last_row
+  })
+}
+
+test "with no period of either loss, the results are as they were without them" with scenarios {
+  with_tool(() => {
+    unused = `"evaporation": [], "transpiration": [], "dry_surface_head_cm": -1e-9,`
+      + `"roots": {"depth_cm": 2, "stress_heads_cm": [0, -1, -2, -3]}, "bottom"`
+    write_file("plain.json", flood.replace(`"to_h": 9`, `"to_h": 1`))
+    write_file("unused.json", flood.replace(`"to_h": 9`, `"to_h": 1`).replace(`"bottom"`, unused))
+    expect run_command("plain.json plain").exit_code == 0
+    expect run_command("unused.json out").exit_code == 0
+    for name in ["flows.csv", "profiles.csv", "summary.txt"] {
+      expect read_file("out/{name}") == read_file("plain/{name}")
+    }
+  })
+}
+
+test "transpiration is refused without roots that fit in the column" with scenarios {
+  (roots, message) = each(
+    ("", "roots: is needed, since transpiration has a period"),
+    (`, "roots": {"depth_cm": 2.5}`, "roots.depth_cm: can't be more than the column's depth"),
+  )
+  with_tool(() => {
+    write_file("bad.json", flood_with(thirst + roots))
+    expect run_command("bad.json out")
+      == CommandResult { exit_code: 2, stderr: "richards: invalid scenario: {message}\n" }
+  })
+}
+
 test "a drifting run stops, and nothing in the folder looks complete" with scenarios {
   with_tool(() => {
     expect run_command("flood.json out").exit_code == 0

@@ -1,9 +1,21 @@
 // The text of the results.
-import ./simulation { Simulation, State, Tally }
+import ./simulation { Setup, Simulation, State, Tally }
 import ./ticks
 
-pub const flows_header =
-  "time_h,rain_cm,infiltration_cm,runoff_cm,drainage_cm,storage_cm,mismatch_cm\n"
+// Evaporation and transpiration are only reported if the scenario has a period of either.
+pub fn shows_losses(setup: Setup) -> Bool {
+  not setup.evaporation.periods.is_empty() or not setup.transpiration.periods.is_empty()
+}
+
+pub fn flows_header(with_losses: Bool) -> Text {
+  var header = "time_h,rain_cm,infiltration_cm,runoff_cm,drainage_cm,storage_cm,mismatch_cm"
+  if with_losses {
+    header.add(",potential_evaporation_cm,evaporation_cm")
+    header.add(",potential_transpiration_cm,transpiration_cm")
+  }
+
+  header + "\n"
+}
 
 pub const profiles_header = "time_h,depth_cm,layer,head_cm,water_content,thickness_cm\n"
 
@@ -19,7 +31,7 @@ fn number(value: F64, digits: Int = 10) -> Text {
 // Times get more digits, so that rows a moment apart in a long run can be told apart.
 fn time_of(state: State) -> Text { number(ticks.hours(state.time), 15) }
 
-pub fn flows_row(state: State) -> Text {
+pub fn flows_row(state: State, with_losses: Bool) -> Text {
   ledger = state.ledger
   totals = [
     ledger.rain,
@@ -28,7 +40,15 @@ pub fn flows_row(state: State) -> Text {
     ledger.drainage,
     state.column.storage(),
   ]
-  "{time_of(state)},{totals.map(total => number(total)).join(",")},{number(state.mismatch(), 4)}\n"
+  var row = "{time_of(state)},{totals.map(total => number(total)).join(",")}"
+  row.add(",{number(state.mismatch(), 4)}")
+  if with_losses {
+    for total in [ledger.evaporation, ledger.transpiration] {
+      row.add(",{number(total.potential)},{number(total.actual)}")
+    }
+  }
+
+  row + "\n"
 }
 
 pub fn profile_rows(state: State) -> Text {
@@ -72,11 +92,19 @@ fn verdict(run: Simulation) -> Text {
 
 pub fn summary(run: Simulation, tally: Tally) -> Text {
   ledger = run.state.ledger
-  verdict(run) + """
+  var text = verdict(run) + """
     rain            {cm(ledger.rain)}
     infiltration    {cm(ledger.infiltration)}
     runoff          {cm(ledger.runoff)}
     drainage        {cm(ledger.drainage)}
+
+    """
+  if shows_losses(run.setup) {
+    text.add("evaporation     {cm(ledger.evaporation.actual)}\n")
+    text.add("transpiration   {cm(ledger.transpiration.actual)}\n")
+  }
+
+  text + """
     storage change  {cm(run.state.column.storage() - ledger.initial_storage)}
     mismatch        {cm(run.state.mismatch())}
     steps           {tally.kept} kept, {tally.discarded} discarded

@@ -21,10 +21,17 @@ test "each number goes under its own heading" {
   var ledger = Ledger(1.0)
   ledger.record(Split(9.0, 5.0), 3.0, Loss.zero(), Loss.zero(), 1.0)
   state = State { time: 90 * minute, column: Column(layers, 2.0), ledger }
-  expect flows_row(state) == "1.5,9,5,4,3,1.24,-1.76\n"
+  expect flows_row(state, with_losses: false) == "1.5,9,5,4,3,1.24,-1.76\n"
   rows = profile_rows(state).lines()
   expect rows.size == 20
   expect rows[7] == "1.5,0.75,1,0.75,0.43,0.5" and rows[15] == "1.5,2.375,2,0,0.38,0.25"
+}
+
+test "the losses come last, each after its potential" {
+  var ledger = Ledger(1.0)
+  ledger.record(Split(9.0, 5.0), 3.0, Loss(0.75, 0.5), Loss(2.0, 0.25), 1.0)
+  state = State { time: hour, column: Column([Texture.loam.layer(2.0, :head(0.0))], 2.0), ledger }
+  expect flows_row(state, with_losses: true) == "1,9,5,4,3,0.86,-1.39,0.75,0.5,2,0.25\n"
 }
 
 // It passes 1 cm/h, so that no rounding shows in the mismatch.

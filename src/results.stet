@@ -7,14 +7,14 @@ import ./ticks { Time }
 
 const summary_name = "summary.txt"
 
-pub table Table | final_name: Str | draft_name: Str           | header: Str {
-  flows         | "flows.csv"     | "flows.INCOMPLETE.csv"    | report.flows_header
-  profiles      | "profiles.csv"  | "profiles.INCOMPLETE.csv" | report.profiles_header
+pub table Table | final_name: Str | draft_name: Str {
+  flows         | "flows.csv"     | "flows.INCOMPLETE.csv"
+  profiles      | "profiles.csv"  | "profiles.INCOMPLETE.csv"
 }
 
 type Draft { file: io.File, last_time: Time? = none }
 
-pub type Results { folder: Path, flows: Draft, profiles: Draft, lock: io.Lock }
+pub type Results { folder: Path, flows: Draft, profiles: Draft, with_losses: Bool, lock: io.Lock }
 
 // Whether a run that writes to `folder` would replace this file.
 pub fn would_replace(folder: Path, file: Path) -> Bool {
@@ -27,7 +27,7 @@ pub fn would_replace(folder: Path, file: Path) -> Bool {
 // Fails with :busy if another run is writing there. An earlier run's results are withdrawn first,
 // starting with its summary, so that they can't be taken for this one's. Nothing is written until
 // they're gone, since a write fails on a full disk.
-pub fn Results.start(folder: Path) -> Results {
+pub fn Results.start(folder: Path, with_losses: Bool) -> Results {
   io.make_folders(folder)
   lock = io.lock("{folder}/", 0s)
   io.remove("{folder}/{summary_name}")
@@ -39,15 +39,16 @@ pub fn Results.start(folder: Path) -> Results {
   io.save("{folder}/{summary_name}", report.unfinished)
   Results {
     folder,
-    flows: start_draft(folder, :flows),
-    profiles: start_draft(folder, :profiles),
+    flows: start_draft(folder, :flows, report.flows_header(with_losses)),
+    profiles: start_draft(folder, :profiles, report.profiles_header),
+    with_losses,
     lock,
   }
 }
 
-fn start_draft(folder: Path, table: Table) -> Draft {
+fn start_draft(folder: Path, table: Table, header: Str) -> Draft {
   file = io.create_new("{folder}/{table.draft_name}", none)
-  file.add(table.header)
+  file.add(header)
   Draft { file }
 }
 
@@ -60,7 +61,7 @@ pub fn Results.add(edit self, table: Table, state: State) {
 
   if draft.last_time == state.time { return }
   draft.file.add(match table {
-    :flows => report.flows_row(state)
+    :flows => report.flows_row(state, @with_losses)
     :profiles => report.profile_rows(state)
   })
 
