@@ -3,9 +3,10 @@
 import ./column { Column, Layer, Layers }
 import ./flow { Bottom }
 import ./ledger { Ledger }
-import ./model { Detail, Point, Snapshot, Spell }
+import ./model { Cover, Detail, Point, Snapshot, Spell }
 import ./pace
 import ./picard { Convergence }
+import ./roots { Roots }
 import ./schedule { Period, Schedule }
 import ./setups { default_setup, finished, hour, is_accurate, minute, second, storm }
 import ./simulation { Setup, Simulation, Tally }
@@ -130,6 +131,23 @@ test "the model gives the answers of another solver" {
   expect is_close(model.totals_of(dry, 0.0, :head(0.0), 1.0).drainage, -0.904, 0.005)
 }
 
+test "the model gives the losses of another solver, and those that are exact" {
+  bare = model.history_of(
+    [Texture.loam.layer(30.0, :head(-30.0))],
+    [Spell { rain: 0.0, evaporation: 0.025, hours: 120.0 }],
+    :free_drainage,
+  )[3].totals
+  expect is_close(bare.evaporation, 1.81, 0.005) and is_close(bare.drainage, 1.427, 0.005)
+
+  wilted = model.history_of(
+    [Texture.sandy_loam.layer(10.0, :head(-50.0))],
+    [Spell { rain: 0.0, transpiration: 0.02, hours: 480.0 }],
+    :no_flow,
+    cover: Cover { roots: Roots { depth: 10.0, stress_heads: [0.0, -1.0, -500.0, -16000.0] } },
+  )[3].totals
+  expect is_close(wilted.transpiration, 1.0188, 0.001)
+}
+
 table Thickness | cm: F64 {
   film          | 0.1
   crust         | 0.4
@@ -217,15 +235,30 @@ fn expect_pressures(column: Column, earlier: Snapshot, right: Snapshot) {
 }
 
 // Compares the flows and the profiles four times in each spell.
-fn expect_to_follow_model(layers: Layers, spells: [Spell], bottom: Bottom, detail: Detail) {
-  history = model.history_of(layers, spells, bottom, detail)
+fn expect_to_follow_model(
+  layers: Layers,
+  spells: [Spell],
+  bottom: Bottom,
+  detail: Detail,
+  cover: Cover = Cover {},
+) {
+  history = model.history_of(layers, spells, bottom, detail, cover)
   duration = time_of(spells.sum(spell => spell.hours))
-  setup = default_setup(layers, rainfall_of(spells), bottom, duration)
+  setup = Setup {
+    ..default_setup(layers, rainfall_of(spells), bottom, duration),
+    evaporation: schedule_of(spells, spell => spell.evaporation),
+    dry_head: cover.dry_head,
+    transpiration: schedule_of(spells, spell => spell.transpiration),
+    roots: cover.roots,
+  }
+
   var run = Simulation(setup), tally = Tally {}
   for index, right in history {
     run.run_until(time_of(right.hours), edit tally)
     expect is_close(run.state.ledger.rain, rain_by(right.hours, spells), 1e-9)
     expect_near(run.state.ledger, right.totals.infiltration, right.totals.drainage)
+    expect is_accurate(run.state.ledger.evaporation.actual, right.totals.evaporation)
+    expect is_accurate(run.state.ledger.transpiration.actual, right.totals.transpiration)
     expect_profile(run.state.column, setup.column, right)
     if index > 0 {
       expect_pressures(run.state.column, history[index - 1], right)
@@ -235,17 +268,19 @@ fn expect_to_follow_model(layers: Layers, spells: [Spell], bottom: Bottom, detai
   expect run.status == :complete
 }
 
-// A dry spell is a gap between the showers, as it is in a scenario.
-fn rainfall_of(spells: [Spell]) -> Schedule {
-  var rainfall = Schedule.empty(), start = 0.0
+// A spell with a rate of 0 is a gap between the periods, as it is in a scenario.
+fn schedule_of(spells: [Spell], rate_of: fn(Spell) -> F64) -> Schedule {
+  var rates = Schedule.empty(), start = 0.0
   for spell in spells {
-    shower = Period { from: time_of(start), to: time_of(start + spell.hours), rate: spell.rain }
-    if spell.rain > 0.0 { expect rainfall.add(shower) }
+    period = Period { from: time_of(start), to: time_of(start + spell.hours), rate: rate_of(spell) }
+    if period.rate > 0.0 { expect rates.add(period) }
     start += spell.hours
   }
 
-  rainfall
+  rates
 }
+
+fn rainfall_of(spells: [Spell]) -> Schedule { schedule_of(spells, spell => spell.rain) }
 
 // All that has fallen after this many hours, in cm.
 fn rain_by(hours: F64, spells: [Spell]) -> F64 {
@@ -322,6 +357,39 @@ test "a deep column follows the fine-grained model, in the rain and for a day af
   expect_to_follow_model(layers, spells, base.bottom, Detail { widest: 0.2, steps: 150 })
 }
 
+table Plants | roots: Roots? {
+  bare       | none
+  seedlings  | Roots { depth: 4.2 }
+  grass      | Roots { depth: 17.3, shape: :tapered }
+  crop       | Roots { depth: 30.0, stress_heads: [0.0, -1.0, -500.0, -16000.0] }
+}
+
+table Air | evaporation: F64 | dry_head: F64 {
+  mild    | 0.01             | -100_000.0
+  hot     | 0.05             | -100_000.0
+  humid   | 0.02             | -500.0
+}
+
+test "any column follows the fine-grained model through a dry week, a storm and two more days" (
+  top: Stratum?,
+  texture: Texture,
+  wetness: Wetness,
+  plants: Plants,
+  air: Air,
+  weather: Weather,
+  base: Base,
+) {
+  set_time_limit(120s)
+  layers = [top?.layer(), some(texture.layer(30.0, :head(wetness.head)))].filter_map(layer => layer)
+  transpiration = if plants is :bare { 0.0 } else { 0.02 }
+  spells = [(0.0, 168.0), (weather.rain, 1.0), (0.0, 48.0)].map(((rain, hours)) => {
+    Spell { rain, evaporation: air.evaporation, transpiration, hours }
+  })
+
+  cover = Cover { dry_head: air.dry_head, roots: plants.roots }
+  expect_to_follow_model(layers, spells, base.bottom, Detail {}, cover)
+}
+
 // A small error in what a crust passes adds up until the front arrives, and is then a large share
 // of the drainage. So this rains until water has drained, however long that takes, and looks often.
 test "a column under any crust follows the fine-grained model through its first drainage" {
@@ -349,7 +417,7 @@ fn expect_drainage_to_recover(layers: Layers, hours: Int, share: F64) {
   var run = Simulation(setup), tally = Tally {}
   for right in model.history_of(layers, spells, :free_drainage, Detail { widest: 0.2, steps: 30 }) {
     run.run_until(time_of(right.hours), edit tally)
-    model.Totals { infiltration, drainage } = right.totals
+    model.Totals { infiltration, drainage, .. } = right.totals
     excess = (run.state.ledger.infiltration - infiltration).abs()
     expect excess <= share * infiltration + 0.02
     expect (run.state.ledger.drainage - drainage).abs() <= excess + 0.02

@@ -3,10 +3,37 @@
 // tables, and Newton's iteration.
 import ./column { Layer }
 import ./flow { Bottom }
+import ./roots { Roots }
 import ./soil { Soil }
 
-// Each curve is a straight line between these heads, which lie 3% apart.
-const heads: List<F64> = List.filled_by(600, k => -3e4 * F64(0.97).powi(k)) + [0.0, 1e4]
+// What limits the losses.
+pub data Cover { dry_head: F64 = -100_000.0, roots: Roots? = none }
+
+// Each curve is a straight line between these heads, which lie 3% apart, and at each loss's
+// corners.
+fn heads_for(cover: Cover) -> List<F64> {
+  var heads = List.filled_by(650, k => -3e4 * F64(0.97).powi(k - 50))
+  heads.extend([0.0, 1e4, cover.dry_head, 0.9999 * cover.dry_head])
+  if cover.roots is some(given) { heads.extend(given.stress_heads) }
+  heads.sort()
+  heads.dedup()
+  heads
+}
+
+fn feddes_factor(roots: Roots?, head: F64) -> F64 {
+  [first, second, third, fourth] = roots?.stress_heads else return 0.0
+  min((head - first) / (second - first), (head - fourth) / (third - fourth)).clamp(0.0, 1.0)
+}
+
+// The share of the roots in this length of soil, from their density at its middle.
+fn roots_in(roots: Roots?, top: F64, length: F64) -> F64 {
+  given = roots else return 0.0
+  rooted = (given.depth - top).clamp(0.0, length)
+  rooted / given.depth * match given.shape {
+    :uniform => 1.0
+    :tapered => 2.0 * (1.0 - (top + rooted / 2.0) / given.depth)
+  }
+}
 
 // An open end passes this many cm/h for each cm of head, which all but fixes that head.
 const openness = 1e5
@@ -35,7 +62,7 @@ pub fn conductivity_of(soil: Soil, head: F64) -> F64 {
   soil.ks * saturation.sqrt() * (1.0 - (1.0 - saturation.pow(1.0 / m)).pow(m)).powi(2)
 }
 
-fn curves_of(soil: Soil) -> Curves {
+fn curves_of(soil: Soil, heads: [F64]) -> Curves {
   var curves = Curves {}, potential = 0.0, last = heads[0]
   for head in heads {
     potential += conductivity_of(soil, (head + last) / 2.0) * (head - last)
@@ -49,29 +76,42 @@ fn curves_of(soil: Soil) -> Curves {
   curves
 }
 
-// A head, which lies between heads[piece] and the next.
-data Node { head: F64, piece: Int }
+// A head, which lies between heads[piece] and the next. Those are `low` and `high`.
+data Node { head: F64, piece: Int, low: F64, high: F64 }
 
-fn node_at(head: F64) -> Node {
-  Node { head, piece: heads.partition_point(it => it <= head) - 1 }
+fn Model.node_in(self, piece: Int, head: F64) -> Node {
+  Node { head, piece, low: @heads[piece], high: @heads[piece + 1] }
+}
+
+fn Model.node_at(self, head: F64) -> Node {
+  @node_in(@heads.partition_point(it => it <= head) - 1, head)
 }
 
 // A quantity, and its slope against one node's head.
 data Term { value: F64, slope: F64 }
 
 fn Node.on(self, curve: [F64]) -> Term {
-  slope = (curve[@piece + 1] - curve[@piece]) / (heads[@piece + 1] - heads[@piece])
-  Term { value: curve[@piece] + slope * (@head - heads[@piece]), slope }
+  slope = (curve[@piece + 1] - curve[@piece]) / (@high - @low)
+  Term { value: curve[@piece] + slope * (@head - @low), slope }
 }
 
 // The soil between a node and the next.
 data Gap { layer: Int, length: F64 }
 
-data Model { curves: List<Curves>, gaps: List<Gap>, rain: F64, bottom: Bottom }
+data Model {
+  heads: List<F64>,
+  evaporating: List<F64>,  // a curve that leaps from 0 to 1 just above the dry head
+  transpiring: List<F64>,  // the curve of Feddes' factor
+  curves: List<Curves> = [],
+  gaps: List<Gap> = [],
+  root_shares: List<F64> = [0.0],  // for each node
+  weather: Spell = Spell { rain: 0.0, hours: 0.0 },
+  bottom: Bottom,
+}
 
 // What a node holds, and its part in the flows above and below it. A gap's flow is the upper node's
 // `down` less the lower node's `up`.
-data Parts { water: Term, up: Term, down: Term }
+data Parts { water: Term, up: Term, down: Term, evaporation: Term, uptake: Term }
 
 fn Term.plus(self, factor: F64, other: Term) -> Term {
   Term { value: @value + factor * other.value, slope: @slope + factor * other.slope }
@@ -80,10 +120,11 @@ fn Term.plus(self, factor: F64, other: Term) -> Term {
 const nothing = Term { value: 0.0, slope: 0.0 }
 
 fn Model.parts(self, index: Int, node: Node) -> Parts {
-  overflow = if heads[node.piece] < 0.0 { nothing } else { Term { value: node.head, slope: 1.0 } }
-  var water = nothing, up = nothing, down = nothing
+  overflow = if node.low < 0.0 { nothing } else { Term { value: node.head, slope: 1.0 } }
+  var water = nothing, up = nothing, down = nothing, evaporation = nothing, uptake = nothing
   if index == 0 {
     up = up.plus(openness, overflow)
+    evaporation = evaporation.plus(@weather.evaporation, node.on(@evaporating))
   } else {
     gap = @gaps[index - 1]
     curves = @curves[gap.layer]
@@ -106,11 +147,18 @@ fn Model.parts(self, index: Int, node: Node) -> Parts {
     }
   }
 
-  Parts { water, up, down }
+  if @weather.transpiration > 0.0 {
+    uptake = uptake.plus(@weather.transpiration * @root_shares[index], node.on(@transpiring))
+    uptake.slope = max(uptake.slope, 0.0)  // `move` needs a stiffness that's above 0.
+  }
+
+  Parts { water, up, down, evaporation, uptake }
 }
 
 // How much more a node stores and sends away for each cm that its head rises.
-fn Parts.stiffness(self, hours: F64) -> F64 { @water.slope / hours + @up.slope + @down.slope }
+fn Parts.stiffness(self, hours: F64) -> F64 {
+  @water.slope / hours + @up.slope + @down.slope + @evaporation.slope + @uptake.slope
+}
 
 // Walks along the curves until the node stores and sends away `extra` more.
 fn Model.move(self, index: Int, edit node: Node, extra: F64, hours: F64) {
@@ -118,34 +166,41 @@ fn Model.move(self, index: Int, edit node: Node, extra: F64, hours: F64) {
   loop {
     stiffness = @parts(index, node).stiffness(hours)
     next = if extra > 0.0 { node.piece + 1 } else { node.piece - 1 }
-    edge = heads[max(next, node.piece)]
+    edge = @heads[max(next, node.piece)]
     room = (edge - node.head) * stiffness
     if left.abs() <= room.abs() {
       if left != 0.0 { node.head += left / stiffness }
       return
     }
 
-    if not (0 <= next < heads.size - 1) { return }
+    if not (0 <= next < @heads.size - 1) { return }
     left -= room
-    node = Node { head: edge, piece: next }
+    node = @node_in(next, edge)
   }
 }
 
-pub data Totals { infiltration: F64 = 0.0, drainage: F64 = 0.0 }
+pub data Totals {
+  infiltration: F64 = 0.0,
+  drainage: F64 = 0.0,
+  evaporation: F64 = 0.0,
+  transpiration: F64 = 0.0,
+}
+
 data Progress { nodes: List<Node>, water: List<F64>, totals: Totals }
 
 // One backward Euler step, or two of half the length if it doesn't converge.
 fn Model.step(self, edit progress: Progress, hours: F64) {
   var nodes = copy progress.nodes
   last = nodes.size - 1
-  for _ in 0..400 {  // A leaping water table needs an iteration for each node.
+  for iteration in 0..400 {  // A leaping water table needs an iteration for each node.
     parts = List.filled_by(nodes.size, i => @parts(i, nodes[i]))
     var error = 0.0, changes = List<F64>(), shares = List<F64>()
     for i, part in parts {
-      from_above = if i == 0 { @rain } else { parts[i - 1].down.value }
+      from_above = if i == 0 { @weather.rain } else { parts[i - 1].down.value }
       from_below = if i == last { 0.0 } else { parts[i + 1].up.value }
       gain = (part.water.value - progress.water[i]) / hours
-      surplus = from_above - part.up.value + from_below - part.down.value - gain
+      lost = part.evaporation.value + part.uptake.value
+      surplus = from_above - part.up.value + from_below - part.down.value - lost - gain
       error = max(error, surplus.abs())
 
       (pushed, returned) = if i == 0 {
@@ -159,9 +214,12 @@ fn Model.step(self, edit progress: Progress, hours: F64) {
       shares.push(if i == last { 0.0 } else { parts[i + 1].up.slope / pivot })
     }
 
-    if error < 1e-6 {
-      progress.totals.infiltration += (@rain - parts[0].up.value) * hours
+    // A slow loss could pass for no error at all, so every step moves at least once.
+    if error < 1e-6 and iteration > 0 {
+      progress.totals.infiltration += (@weather.rain - parts[0].up.value) * hours
       progress.totals.drainage += parts[last].down.value * hours
+      progress.totals.evaporation += parts[0].evaporation.value * hours
+      progress.totals.transpiration += parts.sum(part => part.uptake.value) * hours
       progress.water = parts.map(part => part.water.value)
       progress.nodes = nodes
       return
@@ -192,8 +250,8 @@ fn lengths_in(thickness: F64, widest: F64) -> List<F64> {
   (half + half.reversed()).map(length => length * thickness / (2.0 * total))
 }
 
-// A stretch of steady rain, or of none.
-pub data Spell { rain: F64, hours: F64 }
+// A stretch of steady weather. The losses' rates are potential ones.
+pub data Spell { rain: F64, evaporation: F64 = 0.0, transpiration: F64 = 0.0, hours: F64 }
 
 pub data Point { depth: F64, head: F64, content: F64 }
 
@@ -223,27 +281,39 @@ pub fn history_of(
   spells: [Spell],
   bottom: Bottom,
   detail: Detail = Detail {},
+  cover: Cover = Cover {},
 ) -> List<Snapshot> {
-  var model = Model { curves: [], gaps: [], rain: 0.0, bottom }
-  var progress = Progress { nodes: [node_at(0.0)], water: [0.0], totals: Totals {} }
+  heads = heads_for(cover)
+  var model = Model {
+    heads,
+    evaporating: heads.map(head => if head > cover.dry_head { 1.0 } else { 0.0 }),
+    transpiring: heads.map(head => feddes_factor(cover.roots, head)),
+    bottom,
+  }
+
+  var progress = Progress { nodes: [model.node_at(0.0)], water: [0.0], totals: Totals {} }
+  var depth = 0.0
   for index, layer in layers {
     :head(head) = layer.initial else panic("the model needs a starting head")
-    node = node_at(head)
-    model.curves.push(curves_of(layer.soil))
+    node = model.node_at(head)
+    model.curves.push(curves_of(layer.soil, heads))
     for length in lengths_in(layer.thickness, detail.widest) {
       half = node.on(model.curves[index].content).value * length / 2.0
       progress.nodes[model.gaps.size] = node
       progress.water[model.gaps.size] += half
+      model.root_shares[model.gaps.size] += roots_in(cover.roots, depth, length / 2.0)
       progress.nodes.push(node)
       progress.water.push(half)
+      model.root_shares.push(roots_in(cover.roots, depth + length / 2.0, length / 2.0))
       model.gaps.push(Gap { layer: index, length })
+      depth += length
     }
   }
 
   var history = List<Snapshot>(), start = 0.0
   count = 4 * detail.steps
   for spell in spells {
-    model.rain = spell.rain
+    model.weather = spell
 
     // The steps start short, since the flows change fastest at first.
     unit = spell.hours / F64(count * count)
