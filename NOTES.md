@@ -41,8 +41,8 @@ None.
 - `roots` and `dry_surface_head_cm` are checked even if no period uses them, and then do nothing.
 - An unknown field in the scenario is refused. A refused scenario leaves earlier results untouched.
 - Times are rounded to a microsecond, and go up to a billion hours. A column has at most a million
-  cells of `cell_cm`, not counting the 6 to 21 finer ones that each layer gains, or 4 more at the
-  surface. The spec gives neither limit.
+  cells of `cell_cm`, not counting the 6 to 21 finer ones that each layer gains, 4 more at the
+  surface, or those that roots add. The spec gives neither limit.
 - A run removes the folder's earlier results before it writes anything, even if the disk is full.
 - A run won't write into a folder that another run is using, or over its own scenario file.
 - The tables have 10 significant digits, with 15 for times and 4 for the mismatch.

@@ -6,7 +6,7 @@ import ./potential { Potential }
 import ./soil { Fraction, Moisture, Positive, Soil }
 
 // This many take about 400 MB. The limit is there to catch a mistyped cell size, so it leaves out
-// the few that each layer gains for its edges or for being thin.
+// the few that each layer gains for its edges or for being thin, and those that roots add.
 const max_cells = 1_000_000
 
 pub type NonNegative = F64 where it >= 0.0, "can't be negative"
@@ -62,8 +62,8 @@ pub spec fn is_thin_enough(thickness: F64, cell_size: F64) -> Bool {
 }
 
 // Divides each layer into cells that are no thicker than `cell_size`, so that no cell has two soils
-// in it.
-pub fn Column.new(layers: Layers, cell_size: Positive) -> Column {
+// in it. `root_depth` is 0 if no roots take water.
+pub fn Column.new(layers: Layers, cell_size: Positive, root_depth: F64 = 0.0) -> Column {
   claim if succeeds {
     every cell in result.cells { has_its_layers_soil(cell, layers) }
   }
@@ -81,8 +81,14 @@ pub fn Column.new(layers: Layers, cell_size: Positive) -> Column {
     full_size = layer.thickness / F64(count)
     proof enough_cells(layer.thickness, cell_size, count)
     potential = Frozen.of(Potential(layer.soil))
+    shares = split_for_roots(
+      shares_of(count, is_at_surface: index == 0),
+      reach: (root_depth - top) / full_size,
+      thickest: root_depth / fewest_root_cells(cell_size) / full_size,
+    )
+
     var above = 0.0
-    for share in shares_of(count, is_at_surface: index == 0) {
+    for share in shares {
       depth = top + (above + share / 2.0) * full_size
       head = layer.initial_head(depth) else fail ColumnError.water_content_out_of_range(index + 1)
       thickness = share * full_size
@@ -115,6 +121,27 @@ fn shares_of(count: Int, is_at_surface: Bool) -> List<F64> {
   shares.grow_by(count - 2, 1.0)
   shares.extend([0.5, 0.25, 0.125, 0.125])
   shares
+}
+
+// Roots draw on a whole cell as a wetting front passes through it, however thin the front really
+// is. That error goes by the cell's share of the roots, so a shallow root zone is divided as if it
+// were 50 cm deep. As in a thin layer, a cell size under a 16th of a cm adds no more.
+fn fewest_root_cells(cell_size: F64) -> F64 { min(50.0 / cell_size, 800.0) }
+
+// Splits each cell that starts within `reach` of the row's top. Roots may end just inside a cell
+// that's far thicker than `thickest`, so none is split into more than 32.
+fn split_for_roots(shares: [F64], reach: F64, thickest: F64) -> List<F64> {
+  proved require every share in shares { 0.0 <= share <= 1.0 }
+  claim every share in result { 0.0 <= share <= 1.0 }
+
+  var finer = List<F64>(), above = 0.0
+  for share in shares {
+    parts = if above < reach { cells_in(share, thickest).to_int_clamped(1, 32) } else { 1 }
+    finer.grow_by(parts, share / F64(parts))
+    above += share
+  }
+
+  finer
 }
 
 // Without the small allowance, rounding would give 2.1 cm eight cells of 0.3.

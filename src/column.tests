@@ -30,9 +30,10 @@ test "the cells fill each layer exactly, and none is thicker than the cell size"
   first: Hundredths,
   others: List<Hundredths>,
   size: Hundredths,
+  root_depth: Hundredths,
 ) {
   layers = ([first] + others).map(it => Texture.loam.layer(F64(it) / 100.0, :head(-5.0)))
-  cells = Column(layers, F64(size) / 100.0).cells
+  cells = Column(layers, F64(size) / 100.0, each(0.0, F64(root_depth) / 100.0)).cells
   var top = 0.0, layer_bottom = 0.0
   for index, layer in layers {
     for cell in cells.filter(it => it.layer == index + 1) {
@@ -53,6 +54,21 @@ test "halving the cell size halves the cells of a thin layer too" {
   fine = Column(layers, size / 2.0).cells.map(cell => cell.thickness)
   expect fine[..4].map(thickness => 2.0 * thickness) == coarse[..4]
   expect fine.max() == (layers[0].thickness / F64(coarse.size - 10) / 2.0)
+}
+
+test "shallow roots get a hundred cells or more, and the soil below them keeps its own" {
+  layers = [Texture.sand.layer(6.0, :head(-10.0)), Texture.clay.layer(54.0, :head(-20.0))]
+  depth = each(2.2, 6.0, 31.7)
+  cells = Column(layers, 0.5, depth).cells
+  expect cells.all(cell => cell.depth > depth or cell.thickness <= depth / 100.0)
+  expect cells.count(cell => cell.depth > depth + 0.5)
+    == Column(layers, 0.5).cells.count(cell => cell.depth > depth + 0.5)
+}
+
+test "deep roots add no cells, and the shallowest add few" {
+  layers = [Texture.loam.layer(60.0, :head(-10.0))]
+  expect Column(layers, 0.5, 50.0) == Column(layers, 0.5)
+  expect Column(layers, 0.5, 1e-300).cells.size == Column(layers, 0.5).cells.size + 31
 }
 
 test "rounding adds no cell" {

@@ -120,6 +120,20 @@ test "a shallow column under a clay crust doesn't drain too soon" {
   expect_to_follow_model(layers, spells, :free_drainage, Detail { steps: 15 })
 }
 
+test "shallow roots don't draw too much from the thin edge of rising water" {
+  layers = [Texture.loamy_sand.sealed_layer(10.0, :head(-300.0), 100.0)]
+  spells = [Spell { rain: 0.0, transpiration: 0.03, hours: 240.0 }]
+  cover = Cover { roots: Roots { depth: 5.18 } }
+  expect_to_follow_model(layers, spells, :head(0.0), Detail { widest: 0.025 }, cover)
+}
+
+test "roots in a thin, tight layer leave the sun its share" {
+  layers = [Texture.silt.sealed_layer(1.5, :head(-300.0), 100.0)]
+  spells = [Spell { rain: 0.0, evaporation: 0.02, transpiration: 0.02, hours: 240.0 }]
+  cover = Cover { dry_head: -500.0, roots: Roots { depth: 1.38, shape: :tapered } }
+  expect_to_follow_model(layers, spells, :head(0.0), Detail { widest: 0.025 }, cover)
+}
+
 test "the model gives the answers of another solver" {
   crusted = [
     Texture.silty_clay.layer(0.1, :head(-300.0)),
@@ -245,11 +259,10 @@ fn expect_to_follow_model(
   history = model.history_of(layers, spells, bottom, detail, cover)
   duration = time_of(spells.sum(spell => spell.hours))
   setup = Setup {
-    ..default_setup(layers, rainfall_of(spells), bottom, duration),
+    ..default_setup(layers, rainfall_of(spells), bottom, duration, cover.roots),
     evaporation: schedule_of(spells, spell => spell.evaporation),
     dry_head: cover.dry_head,
     transpiration: schedule_of(spells, spell => spell.transpiration),
-    roots: cover.roots,
   }
 
   var run = Simulation(setup), tally = Tally {}

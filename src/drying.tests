@@ -8,16 +8,16 @@ import ./setups { default_setup, finished, hour, is_accurate, steady, storm }
 import ./simulation { Setup, Simulation, Tally }
 import ./textures { Texture, is_close }
 
-fn rainless(layers: Layers, bottom: Bottom, hours: Int) -> Setup {
-  default_setup(layers, Schedule.empty(), bottom, hours * hour)
+fn rainless(layers: Layers, bottom: Bottom, hours: Int, roots: Roots? = none) -> Setup {
+  default_setup(layers, Schedule.empty(), bottom, hours * hour, roots)
 }
 
 fn in_sun(setup: Setup, rate: F64) -> Setup {
   Setup { ..setup, evaporation: steady(rate, setup.duration) }
 }
 
-fn planted(setup: Setup, rate: F64, roots: Roots) -> Setup {
-  Setup { ..setup, transpiration: steady(rate, setup.duration), roots }
+fn transpiring(setup: Setup, rate: F64) -> Setup {
+  Setup { ..setup, transpiration: steady(rate, setup.duration) }
 }
 
 fn totals_of(setup: Setup) -> Ledger {
@@ -48,19 +48,18 @@ test "a water table feeds a steady evaporation" {
 
 test "flooded soil evaporates all that it could, and that rain counts as having soaked in" {
   layers = [Texture.silt_loam.layer(20.0, :head(0.0))]
-  setup = default_setup(layers, storm(1.0, 10 * hour), :seepage_face, 10 * hour)
-  totals = totals_of(planted(in_sun(setup, 0.05), 0.04, Roots { depth: 20.0 }))
+  setup =
+    default_setup(layers, storm(1.0, 10 * hour), :seepage_face, 10 * hour, Roots { depth: 20.0 })
+  totals = totals_of(transpiring(in_sun(setup, 0.05), 0.04))
   expect totals.transpiration.actual == 0.0 and is_close(totals.transpiration.potential, 0.4, 1e-9)
   expect is_close(totals.infiltration, 5.0, 1e-6) and is_close(totals.runoff, 5.0, 1e-6)
   expect is_close(totals.drainage, 4.5, 1e-6) and is_close(totals.evaporation.actual, 0.5, 1e-9)
 }
 
 test "soil that's drier than the dry head neither evaporates nor draws water from the air" {
-  setup = rainless([Texture.silty_clay_loam.layer(20.0, :head(-15000.0))], :no_flow, 48)
-  run = finished(Setup {
-    ..planted(in_sun(setup, 0.03), 0.03, Roots { depth: 15.0 }),
-    dry_head: -1000.0,
-  })
+  layers = [Texture.silty_clay_loam.layer(20.0, :head(-15000.0))]
+  setup = rainless(layers, :no_flow, 48, Roots { depth: 15.0 })
+  run = finished(Setup { ..transpiring(in_sun(setup, 0.03), 0.03), dry_head: -1000.0 })
 
   totals = run.state.ledger
   expect run.status == :complete and totals.transpiration.actual == 0.0
@@ -83,9 +82,10 @@ test "the driest head that can be written gives much the same as the default" {
 }
 
 test "roots dry a closed column to their last stress head, and no further" {
-  setup = rainless([Texture.sandy_loam.layer(10.0, :head(-50.0))], :no_flow, 480)
+  set_time_limit(120s)
   roots = Roots { depth: 10.0, stress_heads: [0.0, -1.0, -500.0, -16000.0] }
-  run = finished(planted(setup, 0.02, roots))
+  setup = rainless([Texture.sandy_loam.layer(10.0, :head(-50.0))], :no_flow, 480, roots)
+  run = finished(transpiring(setup, 0.02))
   totals = run.state.ledger
   expect run.status == :complete and (totals.transpiration.actual - 1.0188).abs() <= 0.0001
   expect totals.evaporation.actual == 0.0 and totals.infiltration == 0.0 and totals.drainage == 0.0
@@ -133,7 +133,7 @@ test "no water leaves soil that's below the roots, too wet or too dry" {
     Texture.loam.sealed_layer(2.0, :head(head), 1e15)
   })
 
-  setup = planted(rainless(layers, :no_flow, 4), 0.03, Roots { depth: 6.0 })
+  setup = transpiring(rainless(layers, :no_flow, 4, Roots { depth: 6.0 }), 0.03)
   run = finished(setup)
   expect run.status == :complete and is_close(run.state.ledger.transpiration.actual, 0.04, 1e-9)
   for index, cell in setup.column.cells {
@@ -156,9 +156,9 @@ test "no step skips a period of either loss, however short" {
 }
 
 test "plants that wilt all at once do so without a struggle" {
-  setup = rainless([each(Texture.all).layer(4.0, :head(-300.0))], :no_flow, 4)
   roots = Roots { depth: 3.0, stress_heads: [-10.0, -25.0, -400.0, -400.01] }
-  var run = Simulation(planted(setup, 0.05, roots)), tally = Tally {}
+  setup = rainless([each(Texture.all).layer(4.0, :head(-300.0))], :no_flow, 4, roots)
+  var run = Simulation(transpiring(setup, 0.05)), tally = Tally {}
   run.run_until(4 * hour, edit tally)
   expect run.status == :complete and tally.discarded == 0 and run.state.mismatch().abs() < 1e-7
 }

@@ -115,7 +115,9 @@ fn span_of(field: Str, time: Time?) -> Span {
 }
 
 fn column_of(document: Document) -> Column {
-  Column(document.layers, document.cell_cm) catch e {
+  is_transpiring = document.transpiration.any(entry => entry.cm_per_h > 0.0)
+  root_depth = if document.roots is some(given) and is_transpiring { F64(given.depth) } else { 0.0 }
+  Column(document.layers, document.cell_cm, root_depth) catch e {
     fail match e {
       :too_many_cells => invalid("cell_cm", "would make more than a million cells")
       :water_content_out_of_range(layer) => invalid(

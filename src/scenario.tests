@@ -150,6 +150,12 @@ test "roots are read, with defaults for what they leave out" {
     == Roots { depth: 3.0, shape: :tapered, stress_heads: [0.0, -1.0, -2.0, -3.0] }
 }
 
+test "roots only get finer cells if they may take some water" {
+  (rate, is_finer) = each(("0.05", true), ("0", false))
+  members = "\"transpiration\": [{noon.replace("0.05", rate)}], " + `"roots": {"depth_cm": 9}`
+  expect (parse_adding(members).setup.column != parse(example).setup.column) == is_finer
+}
+
 test "only a period of transpiration needs roots" {
   expect refusal_of(`"transpiration": []`) == "accepted"
   expect refusal_of("\"transpiration\": [{noon}]")

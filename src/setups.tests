@@ -4,6 +4,7 @@ import ./column { Column, Layers }
 import ./flow { Bottom }
 import ./pace
 import ./picard { Convergence }
+import ./roots { Roots }
 import ./scenario
 import ./schedule { Period, Rate, Schedule }
 import ./simulation { Setup, Simulation, Tally }
@@ -47,11 +48,22 @@ pub fn setup_of(
 }
 
 // What a scenario file gets if it sets no cell size, timestep or Picard tolerance.
-pub fn default_setup(layers: Layers, rainfall: Schedule, bottom: Bottom, duration: Span) -> Setup {
-  rest = `"rain": [], "bottom": "no_flow", "duration_h": 1, "balance_tolerance_cm": 0.001,`
+pub fn default_setup(
+  layers: Layers,
+  rainfall: Schedule,
+  bottom: Bottom,
+  duration: Span,
+  roots: Roots? = none,
+) -> Setup {
+  var rest = `"rain": [], "bottom": "no_flow", "duration_h": 1, "balance_tolerance_cm": 0.001,`
     + `"flows_every_h": 1, "profiles_every_h": 1`
+  if roots is some(given) {
+    rest.add(`, "transpiration": [{"from_h": 0, "to_h": 1, "cm_per_h": 1}], "roots": `)
+    rest.add(json.encode(given))
+  }
+
   setup = scenario.parse("\{\"layers\": {json.encode(layers)}, {rest}}").setup
-  Setup { ..setup, rainfall, bottom, duration }
+  Setup { ..setup, rainfall, transpiration: Schedule.empty(), bottom, duration }
 }
 
 pub fn finished(setup: Setup) -> Simulation {
