@@ -1,8 +1,9 @@
 // Columns on which Picard iteration is prone to stall.
 import ./column { Column, Layer }
 import ./flow { Bottom }
+import ./roots { Roots, Shape }
 import ./schedule { Period, Schedule }
-import ./setups { default_setup, finished, hour, minute, setup_of, storm }
+import ./setups { default_setup, finished, hour, minute, setup_of, steady, storm }
 import ./simulation { Simulation, Tally }
 import ./soil { Soil }
 import ./textures { Texture, is_close }
@@ -82,9 +83,20 @@ test "daily rain that all but saturates the soil leaks too little to stop a run 
   expect finished(setup).status == :complete
 }
 
-type Start = wilting | moist | saturated
+table Start | head: F64 {
+  wilting   | -15000.0
+  moist     | -100.0
+  saturated | 0.0
+}
+
 type Weather = drizzle | steady | flood
-type Base = free | closed | seeping | shallow_water
+
+table Base      | bottom: Bottom {
+  free          | :free_drainage
+  closed        | :no_flow
+  seeping       | :seepage_face
+  shallow_water | :head(4.0)
+}
 
 test "any two textures get through a storm and drain after it" (
   upper: Texture,
@@ -93,27 +105,14 @@ test "any two textures get through a storm and drain after it" (
   weather: Weather,
   base: Base,
 ) {
-  head = match start {
-    :wilting => -15000.0
-    :moist => -100.0
-    :saturated => 0.0
-  }
-
   rain = upper.ks * match weather {
     :drizzle => 0.1
     :steady => 0.95
     :flood => 5.0
   }
 
-  bottom: Bottom = match base {
-    :free => :free_drainage
-    :closed => :no_flow
-    :seeping => :seepage_face
-    :shallow_water => :head(4.0)
-  }
-
-  layers = [upper.layer(6.0, :head(head)), lower.layer(6.0, :head(head))]
-  run = finished(setup_of(layers, storm(rain, 2 * hour), bottom, 4 * hour))
+  layers = [upper.layer(6.0, :head(start.head)), lower.layer(6.0, :head(start.head))]
+  run = finished(setup_of(layers, storm(rain, 2 * hour), base.bottom, 4 * hour))
   ledger = run.state.ledger
   expect run.status == :complete
   expect is_close(ledger.infiltration + ledger.runoff, 2.0 * rain, 1e-9)
@@ -123,4 +122,32 @@ test "any two textures get through a storm and drain after it" (
     expect cell.soil.theta_r < moisture.water_content <= cell.soil.theta_s
     expect moisture.head <= cell.depth + 0.01  // No pressure is above that of a full column.
   }
+}
+
+test "any two textures get through a month's drought and a cloudburst, even in long steps" (
+  upper: Texture,
+  lower: Texture,
+  start: Start,
+  base: Base,
+  shape: Shape?,
+) {
+  layers = [upper.layer(6.0, :head(start.head)), lower.layer(20.0, :head(start.head))]
+  var rainfall = Schedule.empty()
+  expect rainfall.add(Period { from: 720 * hour, to: 721 * hour, rate: 10.0 })
+  plants = shape.map(it => Roots { depth: 15.2, shape: it })
+  var setup = default_setup(layers, rainfall, base.bottom, 744 * hour, plants)
+  setup.evaporation = steady(0.02, 744 * hour)
+  if plants is not none { setup.transpiration = steady(0.03, 744 * hour) }
+  setup.steps.max = hour
+  setup.balance_tolerance = 1e-5
+  expect finished(setup).status == :complete
+}
+
+test "roots that are slowly freed from waterlogging leak too little to stop a run of years" {
+  layers = [each(Texture.all).layer(20.0, :head(-12.0))]
+  var setup = default_setup(layers, Schedule.empty(), :no_flow, 96 * hour, Roots { depth: 20.0 })
+  setup.transpiration = steady(0.06, 96 * hour)
+  setup.steps.max = 6 * hour
+  setup.balance_tolerance = 1e-7
+  expect finished(setup).status == :complete
 }
