@@ -74,6 +74,11 @@ pub fn Column.new(layers: Layers, cell_size: Positive, root_depth: F64 = 0.0) ->
 
   var cells = List<Cell>(), moisture = List<Moisture>(), top = 0.0, room = max_cells
   for index, layer in layers {
+    invariant moisture.size == cells.size
+    invariant every i, cell in cells { is_on_curves(cell.soil, moisture[i]) }
+    invariant every cell in cells { has_its_layers_soil(cell, layers) }
+    invariant every cell in cells { is_thin_enough(cell.thickness, cell_size) }
+
     needed =
       cells_in(layer.thickness, cell_size).to_int(0, room) else fail ColumnError.too_many_cells
     room -= needed
@@ -89,10 +94,15 @@ pub fn Column.new(layers: Layers, cell_size: Positive, root_depth: F64 = 0.0) ->
 
     var above = 0.0
     for share in shares {
+      invariant moisture.size == cells.size
+      invariant every i, cell in cells { is_on_curves(cell.soil, moisture[i]) }
+      invariant every cell in cells { has_its_layers_soil(cell, layers) }
+      invariant every cell in cells { is_thin_enough(cell.thickness, cell_size) }
+
       depth = top + (above + share / 2.0) * full_size
       head = layer.initial_head(depth) else fail ColumnError.water_content_out_of_range(index + 1)
       thickness = share * full_size
-      prove thickness <= full_size
+      proof part_is_no_thicker(share, full_size)
       cells.push(Cell { layer: index + 1, soil: layer.soil, potential, depth, thickness })
       moisture.push(layer.soil.at(head))
       above += share
@@ -107,7 +117,7 @@ pub fn Column.new(layers: Layers, cell_size: Positive, root_depth: F64 = 0.0) ->
 // The thicknesses that a row of whole cells has, once those at its ends are split. The flow changes
 // most sharply at a layer's edges.
 fn shares_of(count: Int, is_at_surface: Bool) -> List<F64> {
-  claim every share in result { 0.0 < share <= 1.0 }
+  claim every share in result { 1.0 / 128.0 <= share <= 1.0 }
 
   // Under a wet surface, a clay loses much of its conductivity within the first cell. It passes too
   // much in proportion to that cell's thickness, so the top eighth is split further.
@@ -131,8 +141,8 @@ fn fewest_root_cells(cell_size: F64) -> F64 { min(50.0 / cell_size, 800.0) }
 // Splits each cell that starts within `reach` of the row's top. Roots may end just inside a cell
 // that's far thicker than `thickest`, so none is split into more than 32.
 fn split_for_roots(shares: [F64], reach: F64, thickest: F64) -> List<F64> {
-  proved require every share in shares { 0.0 <= share <= 1.0 }
-  claim every share in result { 0.0 <= share <= 1.0 }
+  proved require every share in shares { 1.0 / 128.0 <= share <= 1.0 }
+  claim every share in result { 0.0 < share <= 1.0 }
 
   var finer = List<F64>(), above = 0.0
   for share in shares {
@@ -153,6 +163,11 @@ fn cells_in(thickness: F64, cell_size: F64) -> F64 {
 proof fn enough_cells(thickness: Positive, cell_size: Positive, count: Int) {
   require 2 <= count <= max_cells, cells_in(thickness, cell_size) <= F64(count)
   claim is_thin_enough(thickness / F64(count), cell_size)
+}
+
+proof fn part_is_no_thicker(share: F64, whole: F64) {
+  require 0.0 < share <= 1.0, whole >= 0.0
+  claim share * whole <= whole
 }
 
 // A thin layer is divided as if it were 1 cm thick, so that a smaller cell size refines it too.

@@ -1,6 +1,5 @@
 // Where the roots are, and how much they take from each cell.
 import json { Json }
-import math
 import ./column { Cell, Column }
 import ./loss { Loss }
 import ./schedule { Rate }
@@ -72,10 +71,16 @@ pub fn Roots.wilting_slope(self, cell: Cell, head: F64) -> F64 {
 // All that they take from the column as it is.
 pub fn Roots.transpiration(self, column: Column, potential: Rate) -> Loss {
   claim result.potential == potential
+  claim result.actual == 0.0
+    or any index, cell in column.cells { not @must_spare(cell, column.moisture[index].head) }
 
-  drawn = math.sum_of_pairs(column.cells, column.moisture, (cell, moisture) => {
-    @draw(cell, moisture.head)
-  })
+  var drawn = 0.0
+  for index, cell in column.cells {
+    invariant drawn == 0.0
+      or any i in 0..index { not @must_spare(column.cells[i], column.moisture[i].head) }
+
+    drawn += @draw(cell, column.moisture[index].head)
+  }
 
   Loss(potential, potential * drawn)
 }
