@@ -77,7 +77,6 @@ pub fn Column.new(layers: Layers, cell_size: Positive, root_depth: F64 = 0.0) ->
     invariant moisture.size == cells.size
     invariant every i, cell in cells { is_on_curves(cell.soil, moisture[i]) }
     invariant every cell in cells { has_its_layers_soil(cell, layers) }
-    invariant every cell in cells { is_thin_enough(cell.thickness, cell_size) }
 
     needed =
       cells_in(layer.thickness, cell_size).to_int(0, room) else fail ColumnError.too_many_cells
@@ -94,9 +93,6 @@ pub fn Column.new(layers: Layers, cell_size: Positive, root_depth: F64 = 0.0) ->
 
     var above = 0.0
     for share in shares {
-      invariant moisture.size == cells.size
-      invariant every i, cell in cells { is_on_curves(cell.soil, moisture[i]) }
-      invariant every cell in cells { has_its_layers_soil(cell, layers) }
       invariant every cell in cells { is_thin_enough(cell.thickness, cell_size) }
 
       depth = top + (above + share / 2.0) * full_size

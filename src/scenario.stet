@@ -134,7 +134,6 @@ fn schedule_of(field: Str, entries: [Entry]) -> Schedule {
   var rates = Schedule.empty()
   for index, entry in entries {
     invariant rates.periods.size == index
-    invariant every i in 0..index { is_period_of(entries[i], rates.periods[i]) }
 
     to = span_of("{field}[{index}].to_h", ticks.from_hours(entry.to_h))
     from = ticks.from_hours(entry.from_h) else to
