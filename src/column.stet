@@ -88,7 +88,7 @@ pub fn Column.new(layers: Layers, cell_size: Positive, root_depth: F64 = 0.0) ->
     shares = split_for_roots(
       shares_of(count, is_at_surface: index == 0),
       reach: (root_depth - top) / full_size,
-      thickest: root_depth / fewest_root_cells(cell_size) / full_size,
+      thickest: root_depth / fewest_root_cells(cell_size, potential) / full_size,
     )
 
     var above = 0.0
@@ -131,8 +131,13 @@ fn shares_of(count: Int, is_at_surface: Bool) -> List<F64> {
 
 // Roots draw on a whole cell as a wetting front passes through it, however thin the front really
 // is. That error goes by the cell's share of the roots, so a shallow root zone is divided as if it
-// were 50 cm deep. As in a thin layer, a cell size under a 16th of a cm adds no more.
-fn fewest_root_cells(cell_size: F64) -> F64 { min(50.0 / cell_size, 800.0) }
+// were deeper. As in a thin layer, a cell size under a 16th of a cm adds no more.
+fn fewest_root_cells(cell_size: F64, potential: Potential) -> F64 {
+  // Fronts are thinnest where suction moves little water, as in silty clay or a compacted soil.
+  is_tight = potential.at(-10.0) - potential.at(-15000.0) < 0.1
+  depth = if is_tight { 150.0 } else { 50.0 }
+  depth / max(cell_size, 1.0 / 16.0)
+}
 
 // Splits each cell that starts within `reach` of the row's top. Roots may end just inside a cell
 // that's far thicker than `thickest`, so none is split into more than 32.

@@ -71,6 +71,13 @@ test "deep roots add no cells, and the shallowest add few" {
   expect Column(layers, 0.5, 1e-300).cells.size == Column(layers, 0.5).cells.size + 31
 }
 
+test "roots get three times as many cells in tight soil" {
+  (texture, cut) = (each(Texture.all), each(1.0, 100.0))
+  cells = Column([texture.sealed_layer(50.0, :head(-10.0), cut)], 0.5, 50.0).cells
+  is_tight = cut > 1.0 or texture is :silty_clay
+  expect cells.count(cell => 10.0 < cell.depth < 20.0) == if is_tight { 60 } else { 20 }
+}
+
 test "rounding adds no cell" {
   expect Column([Texture.loam.layer(2.1, :head(0.0))], 0.3).cells.size == 7 + 10
 }

@@ -127,6 +127,14 @@ test "shallow roots don't draw too much from the thin edge of rising water" {
   expect_to_follow_model(layers, spells, :head(0.0), Detail { widest: 0.025 }, cover)
 }
 
+test "deep roots don't draw too much from a front that creeps through tight soil" {
+  set_time_limit(120s)
+  layers = [Texture.sand.sealed_layer(60.0, :head(-15000.0), 100.0)]
+  spells = [Spell { rain: each(0.0, 1.0), transpiration: 0.06, hours: 120.0 }]
+  cover = Cover { roots: Roots { depth: 60.0 } }
+  expect_to_follow_model(layers, spells, :head(0.0), Detail { widest: 0.05 }, cover)
+}
+
 test "roots in a thin, tight layer leave the sun its share" {
   layers = [Texture.silt.sealed_layer(1.5, :head(-300.0), 100.0)]
   spells = [Spell { rain: 0.0, evaporation: 0.02, transpiration: 0.02, hours: 240.0 }]
