@@ -4,13 +4,13 @@ set -eu
 
 loam='"soil": {"theta_r": 0.078, "theta_s": 0.43, "alpha_per_cm": 0.036, "n": 1.56, "ks_cm_per_h": 1.04}'
 
-# scenario THICKNESS_CM CELL_CM HOURS RAIN
+# scenario THICKNESS_CM CELL_CM HOURS RAIN [MEMBERS]
 scenario() {
   cat <<END
 {
   "layers": [{"thickness_cm": $1, $loam, "initial": {"head_cm": -100}}],
   "rain": [$4], "bottom": "free_drainage", "cell_cm": $2, "balance_tolerance_cm": 0.001,
-  "duration_h": $3, "flows_every_h": 1, "profiles_every_h": 240
+  "duration_h": $3, "flows_every_h": 1, "profiles_every_h": 240${5:+, $5}
 }
 END
 }
@@ -18,6 +18,12 @@ END
 scenario 1000000 1 0.0005 '{"from_h": 0, "to_h": 1, "cm_per_h": 2}' > deep.json
 "$PROGRAM" deep.json deep
 test "$(wc -l < deep/profiles.csv)" -eq 2000021
+
+sun='[{"from_h": 0, "to_h": 1, "cm_per_h": 0.05}]'
+roots='"roots": {"depth_cm": 1000000}'
+scenario 1000000 1 0.0005 '' "\"evaporation\": $sun, \"transpiration\": $sun, $roots" > deep.json
+"$PROGRAM" deep.json deep
+grep -q '^transpiration   0.000025 cm' deep/summary.txt
 
 storms=$(awk 'BEGIN {
   for (day = 0; day < 365; day++)
