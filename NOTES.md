@@ -39,6 +39,7 @@ None.
 - A period of evaporation or transpiration adds the columns and the summary's lines for both, even if
   its rate is 0 or it comes after the end.
 - `roots` and `dry_surface_head_cm` are checked even if no period uses them, and then do nothing.
+  `"roots": null` is the same as leaving it out.
 - An unknown field in the scenario is refused. A refused scenario leaves earlier results untouched.
 - Times are rounded to a microsecond, and go up to a billion hours. A column has at most a million
   cells of `cell_cm`, not counting the 6 to 21 finer ones that each layer gains, 4 more at the

@@ -150,8 +150,7 @@ pub fn solve(start: Column, forcing: Forcing, convergence: Convergence) -> Outco
         - (expected.base + expected.slope * change)
     }
 
-    // Uptake from wet soil lags an iteration behind the heads, so one more may not be enough for
-    // it.
+    // Uptake from wet soil lags an iteration behind the heads, so it may need several more.
     has_caught_up = missed_uptake.abs() * forcing.hours <= small_leak
     is_tight = (has_caught_up and (leak.abs() <= small_leak or was_calm)) or is_last
     if restless_depth is some(depth) {
