@@ -22,11 +22,13 @@ None.
     my tolerance, or the run stops as incomplete.
 12. Roots take nothing from soil that's below them, too wet or too dry.
 13. All twelve textures finish a month's drought followed by a cloudburst.
+14. Adding sensors changes nothing in my flows, profiles or summary.
+15. A sensor's reading comes only from its own layer's cells, as they are at that row's time.
 
 ## Other rules
 - The mismatch is signed, so an early gain and a later loss can cancel.
 - Rain that the soil can't absorb runs off at once. There's no pond.
-- Both tables have the start, each multiple of their interval, and the last time that was reached.
+- The tables have the start, each multiple of their interval, and the last time that was reached.
 - The step that takes the balance past the tolerance is kept, so the last row shows the drift. If
   that's the run's final step, the run is still incomplete.
 - A step may be shorter than `min_s` in order to land on a report or a change of rain or of either
@@ -40,10 +42,14 @@ None.
   its rate is 0 or it comes after the end.
 - `roots` and `dry_surface_head_cm` are checked even if no period uses them, and then do nothing.
   `"roots": null` is the same as leaving it out.
+- A sensor within 1e-12 of its depth of where two layers meet, or of the bottom, counts as being there.
+  So one at 0.3 cm is under layers of 0.1 and 0.2 cm, however their sum is rounded.
+- `"sensors_cm": null` is refused, since it isn't a list.
 - An unknown field in the scenario is refused. A refused scenario leaves earlier results untouched.
 - Times are rounded to a microsecond, and go up to a billion hours. A column has at most a million
   cells of `cell_cm`, not counting the 6 to 21 finer ones that each layer gains, 4 more at the
   surface, or those that roots add. The spec gives neither limit.
 - A run removes the folder's earlier results before it writes anything, even if the disk is full.
+  That includes a `sensors.csv` when this run has no sensors, or it would pass for this run's.
 - A run won't write into a folder that another run is using, or over its own scenario file.
 - The tables have 10 significant digits, with 15 for times and 4 for the mismatch.
