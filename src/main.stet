@@ -54,7 +54,7 @@ fn simulate_into(folder: Path, take plan: Scenario) -> (Simulation, Tally) {
     result.0.status is not :running and last Results.finish(run: result.0) returned _
   }
 
-  Scenario { setup, flows_every, profiles_every } = take plan
+  Scenario { setup, flows_every, profiles_every, .. } = take plan
   var output = Results.start(folder, report.shows_losses(setup))
   var run = Simulation(setup), tally = Tally {}
   loop {

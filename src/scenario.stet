@@ -7,11 +7,13 @@ import ./pace
 import ./picard { Convergence }
 import ./roots { Roots }
 import ./schedule { Period, Rate, Schedule }
+import ./sensors { Sensor }
 import ./simulation { Setup }
 import ./soil { Positive }
 import ./ticks { Span, Time }
 
-pub data Scenario { setup: Setup, flows_every: Span, profiles_every: Span }
+// The sensors are kept out of the setup, so that they can't affect the run.
+pub data Scenario { setup: Setup, flows_every: Span, profiles_every: Span, sensors: List<Sensor> }
 
 // `message` starts with the place in the file.
 pub data Invalid { message: Text }
@@ -29,6 +31,7 @@ data Document {
   balance_tolerance_cm: Positive,
   flows_every_h: Positive,
   profiles_every_h: Positive,
+  sensors_cm: List<NonNegative> = [],
   cell_cm: Positive = 0.5,
   timestep: Timestep = Timestep {},
   picard: Convergence = Convergence {},
@@ -104,6 +107,7 @@ fn scenario_of(document: Document) -> Scenario {
     setup,
     flows_every: span_of("flows_every_h", ticks.from_hours(document.flows_every_h)),
     profiles_every: span_of("profiles_every_h", ticks.from_hours(document.profiles_every_h)),
+    sensors: sensors_of(document),
   }
 }
 
@@ -173,6 +177,21 @@ fn bottom_of(document: Document) -> Bottom {
   }
 
   document.bottom
+}
+
+fn sensors_of(document: Document) -> List<Sensor> {
+  depths = document.sensors_cm
+  for index in 1..depths.size {
+    if depths[index] <= depths[index - 1] {
+      fail invalid("sensors_cm[{index}]", "must be deeper than the one before it")
+    }
+  }
+
+  if depths.last() is some(deepest) and document.is_shallower_than(deepest) {
+    fail invalid("sensors_cm[{depths.size - 1}]", "can't be more than the column's depth")
+  }
+
+  sensors.place(depths, document.layers)
 }
 
 fn limits_of(timestep: Timestep) -> pace.Limits {

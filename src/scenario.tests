@@ -11,7 +11,7 @@ fn parse_with(from: Str, to: Str) -> Scenario {
 fn parse_adding(member: Str) -> Scenario { parse_with(`"bottom"`, member + `, "bottom"`) }
 
 test "the example is read, with defaults for what it leaves out" {
-  Scenario { setup, flows_every, profiles_every } = parse(example)
+  Scenario { setup, flows_every, profiles_every, sensors } = parse(example)
   layers = [
     Texture.sandy_loam.layer(15.0, :water_content(0.15)),
     Texture.clay_loam.layer(25.0, :head(-100.0)),
@@ -25,6 +25,7 @@ test "the example is read, with defaults for what it leaves out" {
   expect setup.steps == pace.Limits { min: 100, first: second, max: minute }
   expect setup.convergence == Convergence {} and setup.balance_tolerance == 0.001
   expect flows_every == 15 * minute and profiles_every == 2 * hour
+  expect sensors == []
 }
 
 test "each optional setting is read" {
@@ -192,4 +193,36 @@ test "there have to be four stress heads" {
   (heads, place) = each(("[]", ""), ("[-1, -2, -3]", ""), ("[-1, -2, -3, -4, -5]", "[4]"))
   expect refusal_of_roots(`"depth_cm": 9, "stress_heads_cm": ` + heads)
     == "roots.stress_heads_cm{place}: has the wrong number of items"
+}
+
+test "sensors are read, from the surface to the bottom, and leave the setup alone" {
+  plan = parse_adding(`"sensors_cm": [0, 14.9, 15, 40]`)
+  expect plan.sensors.map(it => (it.depth, it.layer)) == [(0.0, 1), (14.9, 1), (15.0, 2), (40.0, 2)]
+  expect plan.setup == parse(example).setup
+  expect parse_adding(`"sensors_cm": []`) == parse(example)
+}
+
+test "a sensor may be at the bottom, however the layers' sum is rounded" {
+  thin = example
+    .replace(`"thickness_cm": 15`, `"thickness_cm": 0.1`)
+    .replace(`"thickness_cm": 25`, `"thickness_cm": 0.7`)
+    .replace(`"bottom"`, `"sensors_cm": [0.8], "bottom"`)
+  expect parse(thin).sensors == [Sensor { depth: 0.8, layer: 2 }]
+}
+
+test "sensors have to be strictly deeper, and inside the column" {
+  (depths, message) = each(
+    ("[5, 40.000000001]", "[1]: can't be more than the column's depth"),
+    ("[-1, 5]", "[0]: can't be negative"),
+    ("[10, 5]", "[1]: must be deeper than the one before it"),
+    ("[1, 5, 5]", "[2]: must be deeper than the one before it"),
+    ("[-0.0, 0]", "[1]: must be deeper than the one before it"),
+    ("[50, 5]", "[1]: must be deeper than the one before it"),
+  )
+  expect refusal_of(`"sensors_cm": ` + depths) == "sensors_cm" + message
+}
+
+test "sensors have to be a list of numbers" {
+  given = each("5", "null", "\{}", "[null]", "[[5]]", `["5"]`, `["NaN"]`, "[1e999]")
+  expect refusal_of(`"sensors_cm": ` + given).starts_with("sensors_cm")
 }
