@@ -22,7 +22,7 @@ claim never uses files except [
 // Simulates rain soaking through a column of layered soil.
 data Options {
   scenario: cli.File,  // a JSON file that describes the soil, the weather and the tolerances
-  folder: cli.File,    // where to write flows.csv, profiles.csv and summary.txt
+  folder: cli.File,    // where to write flows.csv, profiles.csv, summary.txt and any sensors.csv
 }
 
 Options is cli.Cli { scenario as "SCENARIO", folder as "FOLDER" }
@@ -48,19 +48,24 @@ fn read_scenario(options: Options) -> Scenario {
 
 fn next_multiple(time: Time, interval: Span) -> Int { (time / interval + 1) * interval }
 
-// Both tables get the start, each multiple of their interval, and the last time that was reached.
+// The tables get the start, each multiple of their interval, and the last time that was reached.
+// The sensors share the flows' interval, since a pause of their own would change the timesteps.
 fn simulate_into(folder: Path, take plan: Scenario) -> (Simulation, Tally) {
   claim if succeeds {
     result.0.status is not :running and last Results.finish(run: result.0) returned _
   }
 
-  Scenario { setup, flows_every, profiles_every, .. } = take plan
-  var output = Results.start(folder, report.shows_losses(setup))
+  Scenario { setup, flows_every, profiles_every, sensors } = take plan
+  var output = Results.start(folder, report.shows_losses(setup), sensors)
   var run = Simulation(setup), tally = Tally {}
   loop {
     time = run.state.time
     is_over = run.status is not :running
-    if is_over or time % flows_every == 0 { output.add(:flows, run.state) }
+    if is_over or time % flows_every == 0 {
+      output.add(:flows, run.state)
+      output.add(:sensors, run.state)
+    }
+
     if is_over or time % profiles_every == 0 { output.add(:profiles, run.state) }
     if is_over { break }
 

@@ -22,6 +22,7 @@ fn with_tool(scene: fn()) {
   scenarios.run(main, autostart: false, files: [("flood.json", flood)], () => {
     write_file("drifting.json", drifting())
     write_file("unsettled.json", unsettled())
+    write_file("sensed.json", with_sensors(flood))
     scene()
   })
 }
@@ -32,7 +33,7 @@ fn times_in(path: Str) -> List<Text> {
 }
 
 fn has_final_tables() -> Bool {
-  read_file("out/flows.csv") is not none or read_file("out/profiles.csv") is not none
+  ["flows", "profiles", "sensors"].any(table => read_file("out/{table}.csv") is not none)
 }
 
 test "a complete run writes both tables and a summary" with scenarios {
@@ -134,6 +135,58 @@ test "transpiration is refused without roots that fit in the column" with scenar
   })
 }
 
+fn with_sensors(scenario: Str, depths: Str = "[0, 1.23456789012, 2]") -> Text {
+  scenario.replace(`"bottom"`, `"sensors_cm": ` + depths + `, "bottom"`)
+}
+
+test "each time in the flows has a row for each sensor, from the top down" with scenarios {
+  with_tool(() => {
+    expect run_command("sensed.json out").exit_code == 0
+    rows = ["0", "1", "2", "2.5"].flat_map(time => {
+      ["0", "1.23456789", "2"].map(depth => "{time},{depth},1,0,0.4\n")
+    })
+
+    expect read_file("out/sensors.csv")
+      == "time_h,depth_cm,layer,head_cm,water_content\n" + rows.join("")
+    expect read_file("out/sensors.INCOMPLETE.csv") is none
+  })
+}
+
+test "sensors change nothing else, however the run ends" with scenarios {
+  drying =
+    flood_with(sun + ", " + thirst + `, "roots": {"depth_cm": 1}`).replace(`"to_h": 9`, `"to_h": 1`)
+  (scenario, ending) = each(
+    (flood_with(sun), "csv"),
+    (drying, "csv"),
+    (drifting(), "INCOMPLETE.csv"),
+    (unsettled(), "INCOMPLETE.csv"),
+  )
+  with_tool(() => {
+    write_file("plain.json", scenario)
+    write_file("sensed.json", with_sensors(scenario))
+    expect run_command("sensed.json out") == run_command("plain.json plain")
+    for name in ["flows.{ending}", "profiles.{ending}", "summary.txt"] {
+      expect read_file("out/{name}") is some(text) and text == read_file("plain/{name}")
+    }
+
+    expect times_in("out/sensors.{ending}")
+      == times_in("out/flows.{ending}").flat_map(time => List.filled(3, copy time))
+    expect (read_file("out/sensors.csv") is not none) == (ending == "csv")
+  })
+}
+
+test "a run without sensors has no table of them, even from an earlier run" with scenarios {
+  earlier = with_sensors(each(copy flood, drifting()))
+  scenario = each(copy flood, with_sensors(flood, "[]"), drifting())
+  with_tool(() => {
+    write_file("earlier.json", earlier)
+    write_file("plain.json", scenario)
+    expect run_command("earlier.json out").exit_code <= 1
+    expect run_command("plain.json out").exit_code <= 1
+    expect read_file("out/sensors.csv") is none and read_file("out/sensors.INCOMPLETE.csv") is none
+  })
+}
+
 test "a drifting run stops, and nothing in the folder looks complete" with scenarios {
   with_tool(() => {
     expect run_command("flood.json out").exit_code == 0
@@ -184,7 +237,7 @@ test "bad input is refused before any results are touched" with scenarios {
 }
 
 test "the scenario file is never replaced" with scenarios {
-  name = each("summary.txt", "flows.csv", "profiles.INCOMPLETE.csv")
+  name = each("summary.txt", "flows.csv", "profiles.INCOMPLETE.csv", "sensors.csv")
   with_tool(() => {
     write_file(name, flood)
     expect run_command("{name} .").exit_code == 2
@@ -257,6 +310,23 @@ test "whatever fails, only whole results look complete" with scenarios {
   })
 }
 
+test "whatever fails, a complete run's sensors are whole, and its own" with scenarios {
+  with_tool(() => {
+    write_file("other.json", with_sensors(flood, "[1]"))
+    expect run_command("sensed.json whole").exit_code == 0
+    expect run_command("other.json out").exit_code == 0
+    earlier = read_file("out/sensors.csv")
+    var exit_code = 0
+    simulate(() => { exit_code = run_command("sensed.json out").exit_code })
+
+    table = read_file("out/sensors.csv")
+    is_complete = (read_file("out/summary.txt") else "").starts_with("COMPLETE")
+    expect table == read_file("whole/sensors.csv")
+      or (exit_code != 0 and (table == earlier or (table is none and not is_complete)))
+  })
+}
+
 test "two runs into one folder never mix their results" with scenarios {
-  with_tool(() => check_concurrent("flood.json out", "drifting.json out", busy: ["another run"]))
+  first = each("flood.json", "sensed.json")
+  with_tool(() => check_concurrent("{first} out", "drifting.json out", busy: ["another run"]))
 }

@@ -1,4 +1,5 @@
 // The text of the results.
+import ./sensors { Sensor }
 import ./simulation { Setup, Simulation, State, Tally }
 import ./ticks
 
@@ -18,6 +19,7 @@ pub fn flows_header(with_losses: Bool) -> Text {
 }
 
 pub const profiles_header = "time_h,depth_cm,layer,head_cm,water_content,thickness_cm\n"
+pub const sensors_header = "time_h,depth_cm,layer,head_cm,water_content\n"
 
 // Rounds to this many significant digits.
 fn number(value: F64, digits: Int = 10) -> Text {
@@ -58,6 +60,18 @@ pub fn profile_rows(state: State) -> Text {
     moisture = state.column.moisture[index]
     rows.add("{time},{number(cell.depth)},{cell.layer},")
     rows.add("{number(moisture.head)},{number(moisture.water_content)},{number(cell.thickness)}\n")
+  }
+
+  rows
+}
+
+pub fn sensor_rows(state: State, sensors: [Sensor]) -> Text {
+  time = time_of(state)
+  var rows = ""
+  for sensor in sensors {
+    reading = sensor.read(state.column)
+    rows.add("{time},{number(sensor.depth)},{sensor.layer},")
+    rows.add("{number(reading.head)},{number(reading.water_content)}\n")
   }
 
   rows

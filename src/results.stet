@@ -2,6 +2,7 @@
 // which is cut short in any way, even by a kill, is marked wherever it's copied to.
 import io
 import ./report
+import ./sensors { Sensor }
 import ./simulation { Simulation, State, Tally }
 import ./ticks { Time }
 
@@ -10,11 +11,18 @@ const summary_name = "summary.txt"
 pub table Table | final_name: Str | draft_name: Str {
   flows         | "flows.csv"     | "flows.INCOMPLETE.csv"
   profiles      | "profiles.csv"  | "profiles.INCOMPLETE.csv"
+  sensors       | "sensors.csv"   | "sensors.INCOMPLETE.csv"
 }
 
 type Draft { file: io.File, last_time: Time? = none }
 
-pub type Results { folder: Path, flows: Draft, profiles: Draft, with_losses: Bool, lock: io.Lock }
+pub type Results {
+  folder: Path,
+  drafts: Map<Table, Draft>,  // the tables that this run writes
+  with_losses: Bool,
+  sensors: List<Sensor>,
+  lock: io.Lock,
+}
 
 // Whether a run that writes to `folder` would replace this file.
 pub fn would_replace(folder: Path, file: Path) -> Bool {
@@ -27,7 +35,7 @@ pub fn would_replace(folder: Path, file: Path) -> Bool {
 // Fails with :busy if another run is writing there. An earlier run's results are withdrawn first,
 // starting with its summary, so that they can't be taken for this one's. Nothing is written until
 // they're gone, since a write fails on a full disk.
-pub fn Results.start(folder: Path, with_losses: Bool) -> Results {
+pub fn Results.start(folder: Path, with_losses: Bool, take sensors: List<Sensor>) -> Results {
   io.make_folders(folder)
   lock = io.lock("{folder}/", 0s)
   io.remove("{folder}/{summary_name}")
@@ -37,13 +45,14 @@ pub fn Results.start(folder: Path, with_losses: Bool) -> Results {
   }
 
   io.save("{folder}/{summary_name}", report.unfinished)
-  Results {
-    folder,
-    flows: start_draft(folder, :flows, report.flows_header(with_losses)),
-    profiles: start_draft(folder, :profiles, report.profiles_header),
-    with_losses,
-    lock,
+  var drafts = Map<Table, Draft>()
+  drafts[:flows] = start_draft(folder, :flows, report.flows_header(with_losses))
+  drafts[:profiles] = start_draft(folder, :profiles, report.profiles_header)
+  if not sensors.is_empty() {
+    drafts[:sensors] = start_draft(folder, :sensors, report.sensors_header)
   }
+
+  Results { folder, drafts, with_losses, sensors, lock }
 }
 
 fn start_draft(folder: Path, table: Table, header: Str) -> Draft {
@@ -52,17 +61,15 @@ fn start_draft(folder: Path, table: Table, header: Str) -> Draft {
   Draft { file }
 }
 
-// Each time is written only once, since a run may stop just where it has already reported.
+// Each time is written only once, since a run may stop just where it has already reported. This
+// does nothing for a table that the run doesn't write.
 pub fn Results.add(edit self, table: Table, state: State) {
-  edit draft = match table {
-    :flows => @flows
-    :profiles => @profiles
-  }
-
+  edit draft = @drafts.get(table) else return
   if draft.last_time == state.time { return }
   draft.file.add(match table {
     :flows => report.flows_row(state, @with_losses)
     :profiles => report.profile_rows(state)
+    :sensors => report.sensor_rows(state, @sensors)
   })
 
   draft.last_time = state.time
@@ -72,10 +79,9 @@ pub fn Results.finish(self, run: Simulation, tally: Tally) {
   claim if run.status is not :complete { io.rename never called }
   claim before io.save(_, text) { text == report.summary(run, tally).bytes }
 
-  @flows.file.sync()
-  @profiles.file.sync()
+  for _, draft in @drafts { draft.file.sync() }
   if run.status is :complete {
-    for table in Table.all {
+    for table, _ in @drafts {
       io.rename("{@folder}/{table.draft_name}", "{@folder}/{table.final_name}")
     }
   }
