@@ -1,6 +1,9 @@
 // These tests run the real main on a simulated machine.
+import json
 import server/scenarios { CommandResult, check_concurrent, read_file, run_command }
 import server/scenarios { main_host, set_disk_fault, write_file }
+import ./column { Layers }
+import ./textures { Texture }
 
 // A saturated column under a flood, whose answers are plain: it passes 1 cm/h, and sheds the rest.
 const flood: Str = embed "../test/data/flood.json"
@@ -149,6 +152,84 @@ test "each time in the flows has a row for each sensor, from the top down" with 
     expect read_file("out/sensors.csv")
       == "time_h,depth_cm,layer,head_cm,water_content\n" + rows.join("")
     expect read_file("out/sensors.INCOMPLETE.csv") is none
+  })
+}
+
+// The rows of sensors.csv, with the head rounded to `places` and the water content to four.
+fn readings(layers: Layers, members: Str, places: Int) -> List<Text> {
+  rest = `"balance_tolerance_cm": 0.001, ` + members
+  write_file("case.json", "\{\"layers\": {json.encode(layers)}, {rest}}")
+  expect run_command("case.json out").exit_code == 0
+  text = read_file("out/sensors.csv") else panic("the table should be there")
+  text.lines()[1..].map(line => {
+    [time, depth, layer, head, content] = line.split(',').list() else panic("it has five columns")
+    "{time},{depth},{layer},{rounded(head, places)},{rounded(content, 4)}"
+  })
+}
+
+fn rounded(field: Str, places: Int) -> Text {
+  (field.to_float() else panic("it should be a number")).to_fixed(places)
+}
+
+test "sensors in soil at rest read its height over the water table" with scenarios {
+  layers = [Texture.loam, Texture.sand].map(texture => texture.layer(30.0, :water_table(60.0)))
+  members = `"rain": [], "bottom": {"head_cm": 0}, "duration_h": 5, "flows_every_h": 2,`
+    + `"profiles_every_h": 5, "sensors_cm": [0, 10, 30, 45.2, 60]`
+  rows = [
+    "0,1,-59.998,0.2861",
+    "10,1,-50.000,0.3025",
+    "30,2,-29.969,0.0772",
+    "45.2,2,-14.800,0.1439",
+    "60,2,-0.031,0.4300",
+  ]
+  with_tool(() => {
+    expect readings(layers, members, 3)
+      == [0, 2, 4, 5].flat_map(time => rows.map(row => "{time},{row}"))
+  })
+}
+
+test "sensors at the tops of thin layers read those layers" with scenarios {
+  layers = [
+    Texture.silt.layer(0.1, :water_content(0.3)),
+    Texture.loam.layer(0.2, :water_content(0.25)),
+    Texture.sandy_loam.layer(10.0, :water_content(0.15)),
+  ]
+  members = `"rain": [], "bottom": "free_drainage", "duration_h": 1, "flows_every_h": 0.1,`
+    + `"profiles_every_h": 1, "sensors_cm": [0.05, 0.1, 0.3]`
+  with_tool(() => {
+    rows = readings(layers, members, 2)
+    expect rows.size == 33
+    expect rows[..3]
+      == ["0,0.05,1,-193.97,0.3000", "0,0.1,2,-90.86,0.2500", "0,0.3,3,-62.59,0.1500"]
+  })
+}
+
+test "sensors follow a storm, and the drying after it" with scenarios {
+  layers = [
+    Texture.sandy_loam.layer(15.0, :head(-100.0)),
+    Texture.clay_loam.layer(35.0, :head(-100.0)),
+  ]
+  members = """
+    "rain": [\{"from_h": 1, "to_h": 3, "cm_per_h": 2}], "bottom": "free_drainage",
+    "evaporation": [\{"from_h": 0, "to_h": 48, "cm_per_h": 0.02}],
+    "transpiration": [\{"from_h": 0, "to_h": 48, "cm_per_h": 0.02}], "roots": \{"depth_cm": 30},
+    "duration_h": 48, "flows_every_h": 0.25, "profiles_every_h": 12, "sensors_cm": [5, 20]
+    """
+  with_tool(() => {
+    rows = readings(layers, members, 2)
+    expect rows.size == 386
+    expect rows[96..98] == ["12,5,1,-19.83,0.2669", "12,20,2,-14.01,0.3981"]
+  })
+}
+
+test "a bad sensor is refused by name, before anything is written" with scenarios {
+  depths = each("[1, 2.5]", "[-1, 1]", "[2, 1]", "[1, 1]")
+  with_tool(() => {
+    write_file("bad.json", with_sensors(flood, depths))
+    result = run_command("bad.json out")
+    expect result.exit_code == 2 and result.stdout == ""
+    expect result.stderr.starts_with("richards: invalid scenario: sensors_cm[")
+    expect read_file("out/summary.txt") is none
   })
 }
 

@@ -21,9 +21,12 @@ test "$(wc -l < deep/profiles.csv)" -eq 2000021
 
 sun='[{"from_h": 0, "to_h": 1, "cm_per_h": 0.05}]'
 roots='"roots": {"depth_cm": 1000000}'
-scenario 1000000 1 0.0005 '' "\"evaporation\": $sun, \"transpiration\": $sun, $roots" > deep.json
+sensors="\"sensors_cm\": [$(seq -f %.0f 0 1000000 | paste -s -d, -)]"
+scenario 1000000 1 0.0005 '' "\"evaporation\": $sun, \"transpiration\": $sun, $roots, $sensors" > deep.json
 "$PROGRAM" deep.json deep
 grep -q '^transpiration   0.000025 cm' deep/summary.txt
+test "$(wc -l < deep/sensors.csv)" -eq 2000003
+tail -n 1 deep/sensors.csv | grep -q '^0.0005,1000000,1,'
 
 storms=$(awk 'BEGIN {
   for (day = 0; day < 365; day++)
