@@ -35,6 +35,14 @@ pub data Cell { layer: Int, soil: Soil, potential: Frozen<Potential>, depth: F64
 pub type Column { pub readonly cells: List<Cell>, pub readonly moisture: List<Moisture> }
   where cells.size > 0, moisture.size == cells.size
   claim every index, cell in @cells { is_on_curves(cell.soil, @moisture[index]) }
+  claim skips_no_layer(@cells)
+
+// The cells go down through the layers in order, starting with the first.
+pub spec fn skips_no_layer(cells: [Cell]) -> Bool {
+  every index, cell in cells {
+    if index == 0 { cell.layer == 1 } else { 0 <= cell.layer - cells[index - 1].layer <= 1 }
+  }
+}
 
 // The moisture is what this soil has at that head.
 spec fn is_on_curves(soil: Soil, moisture: Moisture) -> Bool {
@@ -48,6 +56,8 @@ pub spec fn Column.is_in_range(self) -> Bool {
     cell.soil.theta_r <= @moisture[index].water_content <= cell.soil.theta_s
   }
 }
+
+pub fn Column.layer_count(self) -> Int { @cells[@cells.size - 1].layer }
 
 pub type ColumnError = too_many_cells | water_content_out_of_range(layer: Int)
 
@@ -72,11 +82,15 @@ pub fn Column.new(layers: Layers, cell_size: Positive, root_depth: F64 = 0.0) ->
     every cell in result.cells { is_thin_enough(cell.thickness, cell_size) }
   }
 
+  claim if succeeds { result.layer_count() == layers.size }
+
   var cells = List<Cell>(), moisture = List<Moisture>(), top = 0.0, room = max_cells
   for index, layer in layers {
     invariant moisture.size == cells.size
     invariant every i, cell in cells { is_on_curves(cell.soil, moisture[i]) }
     invariant every cell in cells { has_its_layers_soil(cell, layers) }
+    invariant skips_no_layer(cells)
+    invariant if cells.size == 0 { index == 0 } else { cells[cells.size - 1].layer == index }
 
     needed =
       cells_in(layer.thickness, cell_size).to_int(0, room) else fail ColumnError.too_many_cells
@@ -92,8 +106,14 @@ pub fn Column.new(layers: Layers, cell_size: Positive, root_depth: F64 = 0.0) ->
     )
 
     var above = 0.0
-    for share in shares {
+    for done, share in shares {
       invariant every cell in cells { is_thin_enough(cell.thickness, cell_size) }
+      invariant skips_no_layer(cells)
+      invariant if cells.size == 0 {
+        index == 0 and done == 0
+      } else {
+        cells[cells.size - 1].layer == index + min(done, 1)
+      }
 
       depth = top + (above + share / 2.0) * full_size
       head = layer.initial_head(depth) else fail ColumnError.water_content_out_of_range(index + 1)
@@ -144,6 +164,7 @@ fn fewest_root_cells(cell_size: F64, potential: Potential) -> F64 {
 fn split_for_roots(shares: [F64], reach: F64, thickest: F64) -> List<F64> {
   proved require every share in shares { 1.0 / 128.0 <= share <= 1.0 }
   claim every share in result { 0.0 < share <= 1.0 }
+  claim result.size >= shares.size
 
   var finer = List<F64>(), above = 0.0
   for share in shares {

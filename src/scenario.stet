@@ -87,6 +87,18 @@ fn scenario_of(document: Document) -> Scenario {
       and identical(result.setup.roots, document.roots)
   }
 
+  claim if succeeds {
+    result.sensors.size == document.sensors_cm.size and every index, sensor in result.sensors {
+      sensor.depth == document.sensors_cm[index] and sensor.is_in(result.setup.column)
+    }
+  }
+
+  claim if any i in 1..document.sensors_cm.size {
+    document.sensors_cm[i] <= document.sensors_cm[i - 1]
+  } {
+    fails
+  }
+
   claim if document.transpiration.size > 0 and document.roots is none { fails }
 
   setup = Setup {
