@@ -42,8 +42,8 @@ None.
   its rate is 0 or it comes after the end.
 - `roots` and `dry_surface_head_cm` are checked even if no period uses them, and then do nothing.
   `"roots": null` is the same as leaving it out.
-- A sensor within 1e-12 of its depth of where two layers meet, or of the bottom, counts as being there.
-  So one at 0.3 cm is under layers of 0.1 and 0.2 cm, however their sum is rounded.
+- A sensor that misses the bottom, or where two layers meet, by under 1e-12 of that depth counts as
+  being there. So one at 0.3 cm is below layers of 0.1 and 0.2 cm, however their sum is rounded.
 - `"sensors_cm": null` is refused, since it isn't a list.
 - An unknown field in the scenario is refused. A refused scenario leaves earlier results untouched.
 - Times are rounded to a microsecond, and go up to a billion hours. A column has at most a million
