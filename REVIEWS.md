@@ -1,5 +1,81 @@
 # Reviews
 
+## 2027-01-07, of 72acd24
+Two more bugs, the second a small one. The code hasn't changed since the review below, so its two stand.
+
+### Bug 1: one-minute showers break rule 7, and most of their runoff goes missing
+This is plain clay at wilting point, at the default settings. Every 3 h it gets 0.4 mm in a minute, as a
+rain gauge's log by the minute or a misting timer would give:
+
+    python3 -c 'import json; print(json.dumps({
+      "layers": [{"thickness_cm": 20, "initial": {"head_cm": -15000},
+        "soil": {"theta_r": 0.068, "theta_s": 0.38, "alpha_per_cm": 0.008, "n": 1.09, "ks_cm_per_h": 0.2}}],
+      "rain": [{"from_h": h, "to_h": h + 1 / 60, "cm_per_h": 2.4} for h in range(3, 120, 3)],
+      "evaporation": [{"from_h": 0, "to_h": 120, "cm_per_h": 0.02}],
+      "bottom": "free_drainage", "duration_h": 120, "balance_tolerance_cm": 0.001,
+      "flows_every_h": 12, "profiles_every_h": 120}))' > tmp/showers.json
+    tmp/main tmp/showers.json tmp/showers
+
+| At 120 h, in cm | Right | Rule 7 allows | Seen, as COMPLETE |
+|-|-|-|-|
+| Infiltration | 1.386 | up to 1.475 | **1.510** |
+| Evaporation | 1.233 | up to 1.315 | **1.323** |
+| Runoff | 0.174 | | **0.050** |
+
+The right totals are from a solver that shares no code with this one, and moved by 0.0001 when its cells
+and steps were halved. This program agrees with it to 0.001 at a `cell_cm` of 0.125 and a `max_s` of 1.
+Finer cells alone don't help. README.md's check of your own run does show the error.
+
+The soil is a USDA texture, and no front drains, so rule 7's exception doesn't apply. Other soils miss too:
+- Sandy clay (0.1, 0.38, 0.027, 1.23, 0.12) in those showers has **no runoff at all**, for 0.105 cm. It
+  takes in 1.560 cm, for 1.455.
+- With a shower every hour and 0.06 cm/h of evaporation, it takes in 4.605 cm for 4.271, and evaporates
+  4.079 cm for 3.813. Its runoff is 0.155 cm, for 0.489.
+
+Of 144 such scenarios on fine soils, 9 were outside the allowance against steps of 4 s. All nine had
+showers of one minute. Those with showers of two or five minutes were inside it.
+
+### Bug 2: transpiration after the end isn't ignored
+Add this to examples/storm.json, which lasts 12 h:
+
+    "roots": {"depth_cm": 20}, "transpiration": [{"from_h": 100, "to_h": 200, "cm_per_h": 0.01}]
+
+**Right:** the same profiles and totals, with the extra columns and lines at 0. NOTES.md says that periods
+after the end are ignored, and README.md that cells are split only "if roots take water".
+
+**Seen:** nothing transpires, but each profile has 173 cells for 96, so its rows no longer line up with the
+other run's. Drainage is 0.559201 cm for 0.559583. The totals are well inside rule 7.
+
+### For the owner to decide
+- **The season's `"max_s": 900` can lose all the runoff of a short shower,** with no warning. Give the sandy
+  clay above 0.6 cm/h for 15 minutes a day, for 30 days, with 0.02 cm/h of evaporation. Its runoff is 0,
+  for 0.18 cm. README.md does say to check against a shorter `max_s`. Should rule 7 cover runoff too?
+- **Plain clay can stop a run at the moment that a closed column fills.** Take 6 m of the clay above at
+  -100 cm, over `"no_flow"`, in 0.19 cm/h, just under its `ks_cm_per_h`. It stops at 45.99 h, as "the
+  timestep got too small". So does 1.5 m at the `cell_cm` of 0.125 that README.md's check asks for, and
+  so does silty clay. The stop is clearly marked, and its advice works: the 6 m finish with 2000
+  iterations. But README.md warns only of an `n` near 1.01 and of very coarse soils.
+- **The pressure in gravel that's sealed between two liners can be wrong,** in a COMPLETE run. These soils
+  are far outside those that README.md names. Put 50 cm with a `ks_cm_per_h` of 3600 between two 30 cm
+  layers of silty clay with 0.000002. Start with the water table at the surface, in 1 cm/h, over a head
+  of 0. At 24 h, the head at 55.25 cm is 37.9 cm, and with 36000 it's 53.2. With 30 or 360 it's 25.1, and
+  that conductivity shouldn't matter.
+
+### What else I tried, and found nothing in
+- Steady evaporation from a water table, in 381 columns of up to three layers, against a separate
+  integration of Darcy's law. The worst was 0.9% off.
+- About 550 columns against cells four or eight times finer: water rising into dry soil, suction at the
+  bottom, laminated soil, mulches, waterlogged roots, and drainage that changes sign. The worst used 69%
+  of the allowance.
+- 1,800 random columns with day and night rates, unusual stress heads and dry heads, cells of up to 20 cm
+  and steps of up to a day. All finished.
+- A year of rain by the minute (22 s), 30 years (12 s), 200 layers (5 s), 30 m of sand (31 s), and starts
+  just above `theta_r`. All finished, inside their balance.
+- A limit on file size, INT, TERM and HUP, and a folder, a pipe or a link in a table's place. Hard-linked
+  copies of earlier results, and odd or empty folder names. None left results that wrongly looked complete.
+- Scenarios with a byte order mark, in UTF-16, with two starts or two bottoms, or with huge numbers. None
+  caused a panic.
+
 ## 2027-01-07, of da16811
 Two bugs, neither of them in the sensors.
 
