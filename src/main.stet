@@ -55,6 +55,21 @@ fn simulate_into(folder: Path, take plan: Scenario) -> (Simulation, Tally) {
     result.0.status is not :running and last Results.finish(run: result.0) returned _
   }
 
+  // The path may come to lead to another run's folder. So it's opened once, and nothing is changed
+  // by way of a path.
+  claim io.Folder.open_or_create.calls.size <= 1
+  claim never uses files except [
+    files.read,
+    io.Folder.open_or_create,
+    io.Folder.lock,
+    io.Folder.remove,
+    io.Folder.save,
+    io.Folder.create_new,
+    io.Folder.rename,
+    io.File.add,
+    io.File.sync,
+  ]
+
   Scenario { setup, flows_every, profiles_every, sensors } = take plan
   var output = Results.start(folder, report.shows_losses(setup), sensors)
   var run = Simulation(setup), tally = Tally {}

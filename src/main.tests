@@ -1,5 +1,8 @@
 // These tests run the real main on a simulated machine.
+import file_details
+import io
 import json
+import sim
 import server/scenarios { CommandResult, check_concurrent, read_file, run_command }
 import server/scenarios { main_host, set_disk_fault, write_file }
 import ./column { Layers }
@@ -410,4 +413,73 @@ test "whatever fails, a complete run's sensors are whole, and its own" with scen
 test "two runs into one folder never mix their results" with scenarios {
   first = each("flood.json", "sensed.json")
   with_tool(() => check_concurrent("{first} out", "drifting.json out", busy: ["another run"]))
+}
+
+// Each file in a folder, with its text.
+fn files_in(folder: Str) -> List<(Text, Text?)> {
+  names = main_host().run_function(() => {
+    io.list_names("./{folder}") catch io.Error { reason: :missing, .. } { [] }
+  })
+
+  names.map(name => (name, read_file("{folder}/{name}")))
+}
+
+// Runs a command, and lets someone else act before its `operation`th file operation. Returns its
+// exit code, or none if it had ended by then.
+fn interrupted(command: Str, operation: Int, act: concurrent fn()) -> Int? {
+  (result, acted) =
+    sim.pause_at_file_operation(operation, 1m, () => run_command(command), _ => act())
+  expect operation < most_operations or acted is none  // So none is left out.
+  acted.map(_ => result.exit_code)
+}
+
+const most_operations = 150
+
+test "whenever its folder's name passes to another run, a run leaves that one's results alone"
+    with scenarios {
+  is_link = each(false, true)
+  operation = each(1..=most_operations)
+  with_tool(() => {
+    expect run_command("sensed.json whole").exit_code == 0
+    main_host().run_function(() => {
+      io.make_folders("first")
+      if is_link { file_details.make_symlink("first", "out") } else { io.rename("first", "out") }
+    })
+
+    write_file("other.json", with_sensors(drifting(), "[1]"))
+    expect run_command("other.json second").exit_code == 1
+    others = files_in("second")
+    exit_code = interrupted("sensed.json out", operation, () => main_host().run_function(() => {
+      if is_link { io.remove("out") } else { io.rename("out", "first") }
+      if is_link { file_details.make_symlink("second", "out") } else { io.rename("second", "out") }
+    })) else return
+
+    // A run that hasn't yet written anything may take the new folder.
+    (left, found, whole) = (files_in("first"), files_in("out"), files_in("whole"))
+    if exit_code == 0 {
+      expect (left, found) == (whole, others) or (left, found) == ([], whole)
+    } else {
+      expect exit_code == 3 and found == others
+    }
+  })
+}
+
+// An editor saves a file this way.
+test "a run isn't complete if a copy takes the place of a table that it's writing"
+    with scenarios {
+  draft = "{each("flows", "profiles", "sensors")}.INCOMPLETE.csv"
+  operation = each(1..=most_operations)
+  with_tool(() => {
+    exit_code = interrupted("sensed.json out", operation, () => {
+      if read_file("out/{draft}") is some(rows) and not rows.contains("\n2.5,") {
+        main_host().run_function(() => io.rename("out/{draft}", "backup"))
+        write_file("out/{draft}", rows)
+      }
+    })
+
+    if read_file("backup") is not none {
+      expect exit_code == 3 and read_file("out/summary.txt") == report.unfinished
+      expect not has_final_tables()
+    }
+  })
 }
