@@ -24,6 +24,7 @@ None.
 13. All twelve textures finish a month's drought followed by a cloudburst.
 14. Adding sensors changes nothing in my flows, profiles or summary.
 15. A sensor's reading comes only from its own layer's cells, as they are at that row's time.
+16. The tables beside a COMPLETE summary are whole and from that run.
 
 ## Other rules
 - The mismatch is signed, so an early gain and a later loss can cancel.
@@ -52,4 +53,6 @@ None.
 - A run removes the folder's earlier results before it writes anything, even if the disk is full.
   That includes a `sensors.csv` when this run has no sensors, or it would pass for this run's.
 - A run won't write into a folder that another run is using, or over its own scenario file.
+- A run keeps to the folder that it started in, even if that's renamed or a link to it is repointed.
+  It exits with 3 if the folder is deleted, or if one of its tables is moved or replaced.
 - The tables have 10 significant digits, with 15 for times and 4 for the mismatch.

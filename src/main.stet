@@ -9,7 +9,7 @@ import ./simulation { Simulation, Tally }
 import ./ticks { Span, Time }
 
 // A table only gets its proper name by a rename, and only `finish` makes one.
-claim never uses io.rename except [Results.finish]
+claim never uses io.Folder.rename except [Results.finish]
 
 claim never uses files except [
   io.read,

@@ -454,19 +454,16 @@ test "whenever its folder's name passes to another run, a run leaves that one's 
       if is_link { file_details.make_symlink("second", "out") } else { io.rename("second", "out") }
     })) else return
 
-    // A run that hasn't yet written anything may take the new folder.
-    (left, found, whole) = (files_in("first"), files_in("out"), files_in("whole"))
-    if exit_code == 0 {
-      expect (left, found) == (whole, others) or (left, found) == ([], whole)
-    } else {
-      expect exit_code == 3 and found == others
-    }
+    // A run that hasn't yet opened its folder takes the new one.
+    (left, whole) = (files_in("first"), files_in("whole"))
+    found = files_in(if is_link { "second" } else { "out" })
+    expect exit_code == 0
+    expect (left, found) == (whole, others) or (left, found) == ([], whole)
   })
 }
 
 // An editor saves a file this way.
-test "a run isn't complete if a copy takes the place of a table that it's writing"
-    with scenarios {
+test "a run isn't complete if a copy takes the place of a table that it's writing" with scenarios {
   draft = "{each("flows", "profiles", "sensors")}.INCOMPLETE.csv"
   operation = each(1..=most_operations)
   with_tool(() => {

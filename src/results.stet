@@ -17,7 +17,7 @@ pub table Table | final_name: Str | draft_name: Str {
 type Draft { file: io.File, last_time: Time? = none }
 
 pub type Results {
-  folder: Path,
+  folder: io.Folder,          // held open, so that it's the same one wherever it's moved to
   drafts: Map<Table, Draft>,  // the tables that this run writes
   with_losses: Bool,
   sensors: List<Sensor>,
@@ -35,16 +35,16 @@ pub fn would_replace(folder: Path, file: Path) -> Bool {
 // Fails with :busy if another run is writing there. An earlier run's results are withdrawn first,
 // starting with its summary, so that they can't be taken for this one's. Nothing is written until
 // they're gone, since a write fails on a full disk.
-pub fn Results.start(folder: Path, with_losses: Bool, take sensors: List<Sensor>) -> Results {
-  io.make_folders(folder)
-  lock = io.lock("{folder}/", 0s)
-  io.remove("{folder}/{summary_name}")
+pub fn Results.start(path: Path, with_losses: Bool, take sensors: List<Sensor>) -> Results {
+  folder = io.Folder.open_or_create(path)
+  lock = folder.lock(0s)
+  folder.remove(summary_name)
   for table in Table.all {
-    io.remove("{folder}/{table.final_name}")
-    io.remove("{folder}/{table.draft_name}")
+    folder.remove(table.final_name)
+    folder.remove(table.draft_name)
   }
 
-  io.save("{folder}/{summary_name}", report.unfinished)
+  folder.save(summary_name, report.unfinished)
   var drafts = Map<Table, Draft>()
   drafts[:flows] = start_draft(folder, :flows, report.flows_header(with_losses))
   drafts[:profiles] = start_draft(folder, :profiles, report.profiles_header)
@@ -55,8 +55,8 @@ pub fn Results.start(folder: Path, with_losses: Bool, take sensors: List<Sensor>
   Results { folder, drafts, with_losses, sensors, lock }
 }
 
-fn start_draft(folder: Path, table: Table, header: Str) -> Draft {
-  file = io.create_new("{folder}/{table.draft_name}", none)
+fn start_draft(folder: io.Folder, table: Table, header: Str) -> Draft {
+  file = folder.create_new(table.draft_name, none)
   file.add(header)
   Draft { file }
 }
@@ -76,16 +76,23 @@ pub fn Results.add(edit self, table: Table, state: State) {
 }
 
 pub fn Results.finish(self, run: Simulation, tally: Tally) {
-  claim if run.status is not :complete { io.rename never called }
-  claim before io.save(_, text) { text == report.summary(run, tally).bytes }
+  claim if run.status is not :complete { io.Folder.rename never called }
+  claim before io.Folder.save(_, _, text) { text == report.summary(run, tally).bytes }
 
-  for _, draft in @drafts { draft.file.sync() }
+  for table, draft in @drafts {
+    draft.file.sync()
+
+    // An editor may have set the file aside, and saved part of it under its name.
+    is_in_place = @folder.open(table.draft_name).stat().is_same_file(draft.file.stat())
+    if not is_in_place { fail draft.file.error(:changed) }
+  }
+
   if run.status is :complete {
     for table, _ in @drafts {
-      io.rename("{@folder}/{table.draft_name}", "{@folder}/{table.final_name}")
+      @folder.rename(table.draft_name, table.final_name)
     }
   }
 
   // This comes last, so that a summary never says more than the tables hold.
-  io.save("{@folder}/{summary_name}", report.summary(run, tally))
+  @folder.save(summary_name, report.summary(run, tally))
 }
