@@ -480,3 +480,28 @@ test "a run isn't complete if a copy takes the place of a table that it's writin
     }
   })
 }
+
+const probe_log = "logged,probe,water_content\n2026-06-01 00:00,A,0.231\n"
+
+test "a run without sensors leaves a probe log, and goes on" with scenarios {
+  with_tool(() => {
+    write_file("out/sensors.csv", probe_log)
+    expect run_command("flood.json out").exit_code == 0
+    expect read_file("out/sensors.csv") == probe_log
+  })
+}
+
+test "a run with sensors names a probe log that's in its way, and changes nothing" with scenarios {
+  with_tool(() => {
+    expect run_command("flood.json out").exit_code == 0
+    write_file("out/sensors.csv", probe_log)
+    before = files_in("out")
+    expect run_command("sensed.json out") == CommandResult {
+      exit_code: 3,
+      stderr: "richards: couldn't write the results: "
+        + "\"out/sensors.csv\" isn't a run's table, so move it or choose another folder\n",
+    }
+
+    expect files_in("out") == before
+  })
+}
