@@ -25,6 +25,7 @@ None.
 14. Adding sensors changes nothing in my flows, profiles or summary.
 15. A sensor's reading comes only from its own layer's cells, as they are at that row's time.
 16. The tables beside a COMPLETE summary are whole and from that run.
+17. A run never removes or overwrites a probe log of mine.
 
 ## Other rules
 - The mismatch is signed, so an early gain and a later loss can cancel.
@@ -51,7 +52,10 @@ None.
   cells of `cell_cm`, not counting the 6 to 21 finer ones that each layer gains, 4 more at the
   surface, or those that roots add. The spec gives neither limit.
 - A run removes the folder's earlier results before it writes anything, even if the disk is full.
-  That includes a `sensors.csv` when this run has no sensors, or it would pass for this run's.
+  That includes an earlier run's `sensors.csv` when this one has no sensors.
+- A `sensors.csv` is also mine if it's empty, is a link, or has a byte order mark or a CR in its first
+  line, since no run writes those. If it can't be read, the run exits with 3 and changes nothing.
+- If a file takes a table's final name during a run, it's left, and the run ends with exit 3.
 - A run won't write into a folder that another run is using, or over its own scenario file.
 - A run keeps to the folder that it started in, even if that's renamed or a link to it is repointed.
   It exits with 3 if the folder is deleted, or if one of its tables is moved or replaced.

@@ -9,7 +9,7 @@ import ./simulation { Simulation, Tally }
 import ./ticks { Span, Time }
 
 // A table only gets its proper name by a rename, and only `finish` makes one.
-claim never uses io.Folder.rename except [Results.finish]
+claim never uses io.Folder.rename_new except [Results.finish]
 
 claim never uses files except [
   io.read,
@@ -65,7 +65,7 @@ fn simulate_into(folder: Path, take plan: Scenario) -> (Simulation, Tally) {
     io.Folder.remove,
     io.Folder.save,
     io.Folder.create_new,
-    io.Folder.rename,
+    io.Folder.rename_new,
     io.File.add,
     io.File.sync,
   ]
@@ -112,8 +112,15 @@ fn execute(options: Options) -> Exit {
     }
 
     simulate_into(folder, plan)
-  } catch io.Error(e) {
-    why = if e.reason is :busy { "another run is using that folder" } else { "{e}" }
+  } catch e {
+    why: Text = match e {
+      Failure(failure) => fail failure
+      results.InTheWay(file) =>
+        "\"{file.path}\" isn't a run's table, so move it or choose another folder"
+      io.Error { reason: :busy, .. } => "another run is using that folder"
+      io.Error(error) => "{error}"
+    }
+
     fail Failure { exit: :cannot_write, message: "couldn't write the results: {why}" }
   }
 

@@ -321,11 +321,18 @@ test "bad input is refused before any results are touched" with scenarios {
 }
 
 test "the scenario file is never replaced" with scenarios {
-  name = each("summary.txt", "flows.csv", "profiles.INCOMPLETE.csv", "sensors.csv")
+  (name, scenario, exit_code) = each(
+    ("summary.txt", copy flood, 2),
+    ("flows.csv", copy flood, 2),
+    ("profiles.INCOMPLETE.csv", copy flood, 2),
+    ("sensors.INCOMPLETE.csv", copy flood, 2),
+    ("sensors.csv", copy flood, 0),
+    ("sensors.csv", with_sensors(flood), 3),
+  )
   with_tool(() => {
-    write_file(name, flood)
-    expect run_command("{name} .").exit_code == 2
-    expect read_file(name) == flood
+    write_file(name, scenario)
+    expect run_command("{name} .").exit_code == exit_code
+    expect read_file(name) == scenario
   })
 }
 

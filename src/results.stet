@@ -24,10 +24,27 @@ pub type Results {
   lock: io.Lock,
 }
 
-// Whether a run that writes to `folder` would replace this file.
+// One of the user's own files has the name that a table needs.
+pub data InTheWay { path: Text }
+
+type Owner = nobody | earlier_run | user
+
+// Whose sensors.csv is in the folder. It's a likely name for a probe's log, so only a plain file
+// whose first line is the table's header counts as a run's.
+fn owner_of_sensors(folder: io.Folder) -> Owner {
+  found = folder.stat(Table.sensors.final_name) else return :nobody
+  if found.kind is not :file { return :user }
+
+  header = report.sensors_header
+  start = folder.open(Table.sensors.final_name).read_exact(0, min(found.size, header.size))
+  if start?.cut('\n').0 == header.trim_end().bytes { :earlier_run } else { :user }
+}
+
+// Whether a run that writes to `folder` would replace this file. One named sensors.csv is safe,
+// since no scenario starts with that table's header.
 pub fn would_replace(folder: Path, file: Path) -> Bool {
   io.is_same_file(file, "{folder}/{summary_name}") or Table.all.any(table => {
-    io.is_same_file(file, "{folder}/{table.final_name}")
+    (table is not :sensors and io.is_same_file(file, "{folder}/{table.final_name}"))
       or io.is_same_file(file, "{folder}/{table.draft_name}")
   })
 }
@@ -36,11 +53,22 @@ pub fn would_replace(folder: Path, file: Path) -> Bool {
 // starting with its summary, so that they can't be taken for this one's. Nothing is written until
 // they're gone, since a write fails on a full disk.
 pub fn Results.start(path: Path, with_losses: Bool, take sensors: List<Sensor>) -> Results {
+  claim before io.Folder.remove(_, name) {
+    last owner_of_sensors returned owner
+      and (owner is not :user or (old sensors).is_empty())
+      and (owner is :earlier_run or name != "sensors.csv")
+  }
+
   folder = io.Folder.open_or_create(path)
   lock = folder.lock(0s)
+  owner = owner_of_sensors(folder)
+  if owner is :user and not sensors.is_empty() {
+    fail InTheWay { path: folder.name_of(Table.sensors.final_name) }
+  }
+
   folder.remove(summary_name)
   for table in Table.all {
-    folder.remove(table.final_name)
+    if table is not :sensors or owner is :earlier_run { folder.remove(table.final_name) }
     folder.remove(table.draft_name)
   }
 
@@ -76,7 +104,7 @@ pub fn Results.add(edit self, table: Table, state: State) {
 }
 
 pub fn Results.finish(self, run: Simulation, tally: Tally) {
-  claim if run.status is not :complete { io.Folder.rename never called }
+  claim if run.status is not :complete { io.Folder.rename_new never called }
   claim before io.Folder.save(_, _, text) { text == report.summary(run, tally).bytes }
 
   for table, draft in @drafts {
@@ -88,8 +116,15 @@ pub fn Results.finish(self, run: Simulation, tally: Tally) {
   }
 
   if run.status is :complete {
-    for table, _ in @drafts {
-      @folder.rename(table.draft_name, table.final_name)
+    // A log may have been started since the run was. The sensors go first, so that no table then
+    // gets its proper name.
+    for table in reverse Table.all {
+      if not @drafts.has(table) { continue }
+      @folder.rename_new(
+        table.draft_name, table.final_name,
+      ) catch io.Error { reason: :exists, .. } {
+        fail InTheWay { path: @folder.name_of(table.final_name) }
+      }
     }
   }
 
