@@ -3,7 +3,7 @@ import ./column { Column, Layer }
 import ./flow { Bottom }
 import ./roots { Roots, Shape }
 import ./schedule { Period, Schedule }
-import ./setups { default_setup, finished, hour, minute, setup_of, steady, storm }
+import ./setups { default_setup, finished, hour, minute, setup_of, showers, steady, storm }
 import ./simulation { Simulation, Tally }
 import ./soil { Soil }
 import ./textures { Texture, is_close }
@@ -149,5 +149,12 @@ test "roots that are slowly freed from waterlogging leak too little to stop a ru
   setup.transpiration = steady(0.06, 96 * hour)
   setup.steps.max = 6 * hour
   setup.balance_tolerance = 1e-7
+  expect finished(setup).status == :complete
+}
+
+test "clay that's all but saturated by showers keeps its balance in the sun between them" {
+  layers = [Texture.clay.layer(3.0, :head(-100.0))]
+  var setup = default_setup(layers, showers(4.0, minute, 2 * minute, hour), :free_drainage, hour)
+  setup.evaporation = steady(0.03, hour)
   expect finished(setup).status == :complete
 }

@@ -24,6 +24,16 @@ pub fn steady(rate: Rate, length: Span) -> Schedule {
 // Rain from the start.
 pub fn storm(rate: Rate, length: Span) -> Schedule { steady(rate, length) }
 
+// A shower of this length starts at each multiple of `interval`, from the first until `end`.
+pub fn showers(rate: Rate, length: Span, interval: Span, end: Span) -> Schedule {
+  var rates = Schedule.empty()
+  for count in 1..end.ceil_div(interval) {
+    expect rates.add(Period { from: count * interval, to: count * interval + length, rate })
+  }
+
+  rates
+}
+
 // Whether a total is within the allowance of rule 7 in NOTES.md.
 pub fn is_accurate(total: F64, right: F64) -> Bool {
   (total - right).abs() <= 0.05 * right.abs() + 0.02
