@@ -73,3 +73,14 @@ test "a cell that snaps to saturation is judged by how far it really moved" {
   expect not Convergence { head: 3e-9 }.is_met(before, after, 2e-9)
   expect Convergence { head: 9e-9 }.is_met(before, after, 2e-9)
 }
+
+// Just short of saturation, a clay's flows can be far off while its heads barely move.
+test "a settled step's flows account for its change in storage, however wet the soil" {
+  head = each(0.0, -1e-80, -1e-40, -1e-20, -1e-5, -1.0, -1000.0)
+  start = Column([each(Texture.all).layer(3.0, :head(head))], 0.5)
+  bottom = each(Bottom.free_drainage, :no_flow, :seepage_face, :head(0.0))
+  forcing = Forcing { rain: each(0.0, 4.0), evaporation: 0.03, bottom, hours: 0.01 }
+  :settled(step) = solve(start, forcing, Convergence {}) else return
+  kept = step.surface.infiltration - step.evaporation.actual - step.drainage
+  expect (step.column.storage() - start.storage() - kept * forcing.hours).abs() < 1e-7
+}
