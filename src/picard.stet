@@ -152,7 +152,10 @@ pub fn solve(start: Column, forcing: Forcing, convergence: Convergence) -> Outco
 
     // Uptake from wet soil lags an iteration behind the heads, so it may need several more.
     has_caught_up = missed_uptake.abs() * forcing.hours <= small_leak
-    is_tight = (has_caught_up and (leak.abs() <= small_leak or was_calm)) or is_last
+
+    // On a cusp, the solve can feed the sun from a bottom that only drains, and barely move a head.
+    is_supplied = proposal.barred_inflow * forcing.hours <= small_leak
+    is_tight = (has_caught_up and is_supplied and (leak.abs() <= small_leak or was_calm)) or is_last
     if restless_depth is some(depth) {
       if is_last { return :unsettled(depth) }
     } else if iterations >= 2 and stride == 1.0 and is_tight {
@@ -185,7 +188,13 @@ fn Convergence.is_met(self, before: Moisture, after: Moisture, change: F64) -> B
 
 // The answer to one iteration's linear equations: a change for each head, and the flows at the
 // ends.
-data Proposal { changes: List<F64>, surface: Split, evaporation: Loss, drainage: F64 }
+data Proposal {
+  changes: List<F64>,
+  surface: Split,
+  evaporation: Loss,
+  drainage: F64,
+  barred_inflow: F64,  // what the changes count on from a bottom that lets none in
+}
 
 // What a cell and all those below it take in through its top face, if its head rises by x:
 // base + slope * x.
@@ -224,8 +233,9 @@ fn propose(start: Column, guess: Column, forcing: Forcing) -> Proposal {
   }
 
   lowest = outflows[outflows.size - 1]
-  drainage = forcing.bottom.allowed(lowest.rate + lowest.push * change)
-  Proposal { changes, surface, evaporation, drainage }
+  outflow = lowest.rate + lowest.push * change
+  drainage = forcing.bottom.allowed(outflow)
+  Proposal { changes, surface, evaporation, drainage, barred_inflow: drainage - outflow }
 }
 
 // No more evaporates than the rain and the soil would supply with the surface at its dry head.
