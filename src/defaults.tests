@@ -9,6 +9,7 @@ import ./picard { Convergence }
 import ./roots { Roots }
 import ./schedule { Period, Schedule }
 import ./setups { default_setup, finished, hour, is_accurate, minute, second, storm }
+import ./setups { showers, steady }
 import ./simulation { Setup, Simulation, Tally }
 import ./textures { Texture, is_close }
 import ./ticks { Time }
@@ -140,6 +141,20 @@ test "roots in a thin, tight layer leave the sun its share" {
   spells = [Spell { rain: 0.0, evaporation: 0.02, transpiration: 0.02, hours: 240.0 }]
   cover = Cover { dry_head: -500.0, roots: Roots { depth: 1.38, shape: :tapered } }
   expect_to_follow_model(layers, spells, :head(0.0), Detail { widest: 0.025 }, cover)
+}
+
+test "one-minute showers on dry clay shed their runoff" {
+  set_time_limit(120s)
+  (texture, interval, sun, infiltration, evaporation) =
+    each((Texture.clay, 3 * hour, 0.02, 1.387, 1.234), (Texture.sandy_clay, hour, 0.06, 4.27, 3.81))
+  rainfall = showers(2.4, minute, interval, 120 * hour)
+  var setup =
+    default_setup([texture.layer(20.0, :head(-15000.0))], rainfall, :free_drainage, 120 * hour)
+  setup.evaporation = steady(sun, 120 * hour)
+  run = finished(setup)
+  expect run.status == :complete
+  expect_near(run.state.ledger, infiltration, 0.0)
+  expect is_accurate(run.state.ledger.evaporation.actual, evaporation)
 }
 
 test "the model gives the answers of another solver" {
