@@ -426,6 +426,48 @@ test "any column follows the fine-grained model through a dry week, a storm and 
   expect_to_follow_model(layers, spells, base.bottom, Detail {}, cover)
 }
 
+table Burst | seconds: F64 {
+  minute    | 60.0
+  squirt    | 15.0
+  squall    | 300.0
+}
+
+// How many times too heavy a shower is for dry soil to take it all, roughly.
+table Excess | factor: F64 {
+  slight     | 1.3
+  double     | 2.0
+  great      | 6.0
+}
+
+// Every shower repeats the error, so in the end the allowance's 0.02 cm is of no help. This holds a
+// few showers to its 5% alone.
+test "any short showers soak in and evaporate within 5% of the model's, even under a thin skin" (
+  skin: Texture?,
+  texture: Texture,
+  sealing: Sealing,
+  burst: Burst,
+  excess: Excess,
+) {
+  set_time_limit(120s)
+  soil = texture.sealed_layer(10.0, :head(-15000.0), sealing.cut)
+  layers = [skin?.layer(0.1, :head(-15000.0)), some(soil)].filter_map(layer => layer)
+  hours = burst.seconds / 3600.0
+  soaked = (0.4 * soil.soil.ks * hours).sqrt() + if skin is none { 0.0 } else { 0.02 }
+  lull = Spell { rain: 0.0, evaporation: 0.06, hours: 1.0 }
+  shower = Spell { ..lull, rain: excess.factor * soaked / hours, hours }
+  spells = [lull, shower, lull, shower, lull, shower, lull]
+
+  duration = time_of(spells.sum(spell => spell.hours))
+  var setup = default_setup(layers, rainfall_of(spells), :free_drainage, duration)
+  setup.evaporation = steady(0.06, duration)
+  run = finished(setup)
+  detail = Detail { narrowest: 0.0004, steps: 10 }
+  right = model.history_of(layers, spells, :free_drainage, detail)[4 * spells.size - 1].totals
+  expect run.status == :complete
+  expect is_close(run.state.ledger.infiltration, right.infiltration, 0.05)
+  expect is_close(run.state.ledger.evaporation.actual, right.evaporation, 0.05)
+}
+
 // A small error in what a crust passes adds up until the front arrives, and is then a large share
 // of the drainage. So this rains until water has drained, however long that takes, and looks often.
 test "a column under any crust follows the fine-grained model through its first drainage" {

@@ -235,14 +235,15 @@ fn Model.step(self, edit progress: Progress, hours: F64) {
   for _ in 0..2 { @step(edit progress, hours / 2.0) }
 }
 
-// How finely to work: the longest gap, in cm, and the steps from one snapshot to the next.
-pub data Detail { widest: F64 = 0.1, steps: Int = 75 }
+// How finely to work: the shortest and longest gaps, in cm, and the steps from one snapshot to the
+// next.
+pub data Detail { narrowest: F64 = 0.002, widest: F64 = 0.1, steps: Int = 75 }
 
-// Gaps grow from 0.002 cm at a layer's edges.
-fn lengths_in(thickness: F64, widest: F64) -> List<F64> {
+// Gaps are narrowest at a layer's edges.
+fn lengths_in(thickness: F64, detail: Detail) -> List<F64> {
   var half = List<F64>(), total = 0.0
   while total < thickness / 2.0 {
-    length = min(0.002 + 0.15 * total, widest)
+    length = min(detail.narrowest + 0.15 * total, detail.widest)
     half.push(length)
     total += length
   }
@@ -297,7 +298,7 @@ pub fn history_of(
     :head(head) = layer.initial else panic("the model needs a starting head")
     node = model.node_at(head)
     model.curves.push(curves_of(layer.soil, heads))
-    for length in lengths_in(layer.thickness, detail.widest) {
+    for length in lengths_in(layer.thickness, detail) {
       half = node.on(model.curves[index].content).value * length / 2.0
       progress.nodes[model.gaps.size] = node
       progress.water[model.gaps.size] += half
