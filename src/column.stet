@@ -222,6 +222,9 @@ pub fn Column.set_head(edit self, index: Size, head: F64) -> Moisture {
   moisture
 }
 
+// Whether any soil is too tight to pass this rain. If not, only a full column sheds it.
+pub fn Column.holds_back(self, rain: F64) -> Bool { @cells.any(cell => rain > cell.soil.ks) }
+
 // All the water in the column, in cm.
 pub fn Column.storage(self) -> F64 {
   math.sum_of_pairs(@cells, @moisture, (cell, moisture) => cell.thickness * moisture.water_content)

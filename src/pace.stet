@@ -55,3 +55,14 @@ pub fn Pace.keep_up_with(edit self, turnover: F64) {
     @planned = (F64(@limits.max) * brisk / turnover).to_int_clamped(@limits.min, @planned)
   }
 }
+
+// A step that the surface floods in takes in too much, by a share of its rain. The next shower
+// repeats that, however slight it is. So a shower starts with a step of a 16th of its length, or of
+// the longest step if that's less.
+pub fn Pace.start_shower(edit self, length: Int) {
+  claim @planned <= old @planned
+  claim @planned <= max(length / 16, @limits.min)
+  claim @limits == old @limits
+
+  @planned = (min(length, @limits.max) / 16).clamp(@limits.min, @planned)
+}

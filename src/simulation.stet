@@ -219,8 +219,11 @@ pub fn Simulation.attempt(edit self, pause: Time) -> Attempt {
 
       // A change of rain can add its whole size to the next step's turnover.
       turnover = step.column.moved_since(@state.column) / forcing.hours
-      change_of_rain = @setup.rainfall.spell_at(@state.time).rate - rain
-      @pace.keep_up_with(turnover + change_of_rain.abs())
+      coming = @setup.rainfall.spell_at(@state.time)
+      @pace.keep_up_with(turnover + (coming.rate - rain).abs())
+      if coming.rate > rain and step.column.holds_back(coming.rate) and coming.until is some(end) {
+        @pace.start_shower(end - @state.time)
+      }
 
       @state.ledger.record(
         step.surface, step.drainage, step.evaporation, step.transpiration, forcing.hours,
