@@ -49,7 +49,7 @@ None.
 - `"sensors_cm": null` is refused, since it isn't a list.
 - An unknown field in the scenario is refused. A refused scenario leaves earlier results untouched.
 - Times are rounded to a microsecond, and go up to a billion hours. A column has at most a million
-  cells of `cell_cm`, not counting the 6 to 21 finer ones that each layer gains, 4 more at the
+  cells of `cell_cm`, not counting the 6 to 21 finer ones that each layer gains, up to 10 more near the
   surface, or those that roots add. The spec gives neither limit.
 - A run removes the folder's earlier results before it writes anything, even if the disk is full.
   That includes an earlier run's `sensors.csv` when this one has no sensors.

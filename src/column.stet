@@ -100,7 +100,7 @@ pub fn Column.new(layers: Layers, cell_size: Positive, root_depth: F64 = 0.0) ->
     proof enough_cells(layer.thickness, cell_size, count)
     potential = Frozen.of(Potential(layer.soil))
     shares = split_for_roots(
-      shares_of(count, is_at_surface: index == 0),
+      shares_of(count, top, layer.soil),
       reach: (root_depth - top) / full_size,
       thickest: root_depth / fewest_root_cells(cell_size, potential) / full_size,
     )
@@ -130,20 +130,26 @@ pub fn Column.new(layers: Layers, cell_size: Positive, root_depth: F64 = 0.0) ->
   Column { cells, moisture }
 }
 
+const gentle_edge: List<F64> =
+  [128, 128, 128, 128, 64, 64, 32, 32, 16, 16, 8, 8, 4, 4].map(parts => 1.0 / F64(parts))
+
 // The thicknesses that a row of whole cells has, once those at its ends are split. The flow changes
-// most sharply at a layer's edges.
-fn shares_of(count: Int, is_at_surface: Bool) -> List<F64> {
+// most sharply at a layer's edges. `top` is the layer's depth.
+fn shares_of(count: Int, top: F64, soil: Soil) -> List<F64> {
   claim every share in result { 1.0 / 128.0 <= share <= 1.0 }
 
-  // Under a wet surface, a clay loses much of its conductivity within the first cell. It passes too
-  // much in proportion to that cell's thickness, so the top eighth is split further.
-  var shares: List<F64> = if is_at_surface {
-    [1.0 / 128.0, 1.0 / 128.0, 1.0 / 64.0, 1.0 / 32.0, 1.0 / 16.0]
+  var shares: List<F64> = if top < 1.0 and soil.ks < 4.0 {
+    // A short shower floods slow soil having wetted only a few cells, even through a thin skin. It
+    // soaks in too slowly if each of them is twice the last.
+    copy gentle_edge
+  } else if top == 0.0 {
+    // Under a wet surface, a soil loses much of its conductivity within the first cell. It passes
+    // too much in proportion to that cell's thickness, so the top eighth is split further.
+    [1.0 / 128.0, 1.0 / 128.0, 1.0 / 64.0, 1.0 / 32.0, 1.0 / 16.0, 0.125, 0.25, 0.5]
   } else {
-    [0.125]
+    [0.125, 0.125, 0.25, 0.5]
   }
 
-  shares.extend([0.125, 0.25, 0.5])
   shares.grow_by(count - 2, 1.0)
   shares.extend([0.5, 0.25, 0.125, 0.125])
   shares

@@ -24,6 +24,17 @@ test "each layer gets cells of its own, which are finest at its edges" {
     == List.filled(13, -10.0) + List.filled(8, -20.0)
 }
 
+test "slow soil's cells grow gently from its top, if that's within 1 cm of the surface" {
+  (skin, texture, finest) = each(
+    (0.9, Texture.loam, [1, 1, 1, 1, 2, 2, 4, 4, 8, 8, 16, 16, 32, 32]),
+    (0.9, Texture.sand, [16, 16, 32, 64, 128, 128, 128, 128, 128, 128, 128, 128, 128, 128]),
+    (1.0, Texture.loam, [16, 16, 32, 64, 128, 128, 128, 128, 128, 128, 128, 128, 128, 128]),
+  )
+  layers = [Texture.sand.layer(skin, :head(-10.0)), texture.layer(20.0, :head(-10.0))]
+  cells = Column(layers, 1.0).cells.filter(cell => cell.layer == 2)
+  expect cells[..14].map(cell => cell.thickness) == finest.map(it => F64(it) / 128.0)
+}
+
 type Hundredths = Int where 1 <= it <= 500
 
 test "the cells fill each layer exactly, and none is thicker than the cell size" (
@@ -53,7 +64,7 @@ test "halving the cell size halves the cells of a thin layer too" {
   coarse = Column(layers, size).cells.map(cell => cell.thickness)
   fine = Column(layers, size / 2.0).cells.map(cell => cell.thickness)
   expect fine[..4].map(thickness => 2.0 * thickness) == coarse[..4]
-  expect fine.max() == (layers[0].thickness / F64(coarse.size - 10) / 2.0)
+  expect fine.max() == (layers[0].thickness / F64(coarse.size - 16) / 2.0)
 }
 
 test "shallow roots get a hundred cells or more, and the soil below them keeps its own" {
@@ -79,7 +90,7 @@ test "roots get three times as many cells in tight soil" {
 }
 
 test "rounding adds no cell" {
-  expect Column([Texture.loam.layer(2.1, :head(0.0))], 0.3).cells.size == 7 + 10
+  expect Column([Texture.loam.layer(2.1, :head(0.0))], 0.3).cells.size == 7 + 16
 }
 
 test "the column holds the water that it was given" {
@@ -93,7 +104,7 @@ test "the column holds the water that it was given" {
 test "a water table is measured from the surface, in any layer" {
   layers = [Texture.loam.layer(2.0, :head(-5.0)), Texture.loam.layer(4.0, :water_table(4.0))]
   expect Column(layers, 2.0).moisture.map(moisture => moisture.head)
-    == List.filled(12, -5.0) + [-1.875, -1.625, -1.25, -0.5, 0.5, 1.25, 1.625, 1.875]
+    == List.filled(18, -5.0) + [-1.875, -1.625, -1.25, -0.5, 0.5, 1.25, 1.625, 1.875]
 }
 
 test "a water content that the soil can't have is refused" {

@@ -157,6 +157,17 @@ test "one-minute showers on dry clay shed their runoff" {
   expect is_accurate(run.state.ledger.evaporation.actual, evaporation)
 }
 
+test "showers soak through a thin skin into compacted soil" {
+  layers = [
+    Texture.clay.layer(0.1, :head(-15000.0)),
+    Texture.silty_clay_loam.sealed_layer(10.0, :head(-15000.0), 100.0),
+  ]
+  lull = Spell { rain: 0.0, evaporation: 0.03, hours: 3.0 }
+  spells =
+    List.filled(20, [lull, Spell { ..lull, rain: 2.6, hours: 1.0 / 60.0 }]).flat_map(it => it)
+  expect_to_follow_model(layers, spells, :free_drainage, Detail { narrowest: 0.0004, steps: 8 })
+}
+
 test "the model gives the answers of another solver" {
   crusted = [
     Texture.silty_clay.layer(0.1, :head(-300.0)),

@@ -68,12 +68,18 @@ test "a complete run writes both tables and a summary" with scenarios {
     cells = [
       "0.00390625,1,0,0.4,0.0078125",
       "0.01171875,1,0,0.4,0.0078125",
-      "0.0234375,1,0,0.4,0.015625",
-      "0.046875,1,0,0.4,0.03125",
-      "0.09375,1,0,0.4,0.0625",
-      "0.1875,1,0,0.4,0.125",
-      "0.375,1,0,0.4,0.25",
-      "0.75,1,0,0.4,0.5",
+      "0.01953125,1,0,0.4,0.0078125",
+      "0.02734375,1,0,0.4,0.0078125",
+      "0.0390625,1,0,0.4,0.015625",
+      "0.0546875,1,0,0.4,0.015625",
+      "0.078125,1,0,0.4,0.03125",
+      "0.109375,1,0,0.4,0.03125",
+      "0.15625,1,0,0.4,0.0625",
+      "0.21875,1,0,0.4,0.0625",
+      "0.3125,1,0,0.4,0.125",
+      "0.4375,1,0,0.4,0.125",
+      "0.625,1,0,0.4,0.25",
+      "0.875,1,0,0.4,0.25",
       "1.25,1,0,0.4,0.5",
       "1.625,1,0,0.4,0.25",
       "1.8125,1,0,0.4,0.125",
@@ -294,7 +300,7 @@ test "a run whose steps get too small keeps what it had, up to the last good ste
     expect not has_final_tables()
     expect times_in("out/flows.INCOMPLETE.csv") == ["0", "1"]
     expect times_in("out/profiles.INCOMPLETE.csv")
-      == List<Text>.filled(12, "0") + List<Text>.filled(12, "1")
+      == List<Text>.filled(18, "0") + List<Text>.filled(18, "1")
 
     expect run_command("flood.json out").exit_code == 0
     expect read_file("out/profiles.INCOMPLETE.csv") is none

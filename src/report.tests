@@ -23,8 +23,8 @@ test "each number goes under its own heading" {
   state = State { time: 90 * minute, column: Column(layers, 2.0), ledger }
   expect flows_row(state, with_losses: false) == "1.5,9,5,4,3,1.24,-1.76\n"
   rows = profile_rows(state).lines()
-  expect rows.size == 20
-  expect rows[7] == "1.5,0.75,1,0.75,0.43,0.5" and rows[15] == "1.5,2.375,2,0,0.38,0.25"
+  expect rows.size == 26
+  expect rows[13] == "1.5,0.875,1,0.875,0.43,0.25" and rows[21] == "1.5,2.375,2,0,0.38,0.25"
 }
 
 test "the losses come last, each after its potential" {

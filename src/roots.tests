@@ -15,7 +15,7 @@ test "Feddes' factor is a straight line between the stress heads, and 0 outside 
 }
 
 test "a cell has the roots that lie between its faces" {
-  cells = Column([Texture.loam.layer(6.0, :head(-100.0))], 1.0).cells[8..12]  // from 1 to 5 cm
+  cells = Column([Texture.loam.layer(6.0, :head(-100.0))], 1.0).cells[14..18]  // from 1 to 5 cm
   (shape, shares) = each((Shape.uniform, [0.4, 0.2, 0.0, 0.0]), (:tapered, [0.32, 0.04, 0.0, 0.0]))
   for index, cell in cells {
     expect is_close(Roots { depth: 2.5, shape }.draw(cell, -100.0), shares[index], 1e-12)

@@ -17,7 +17,7 @@ END
 
 scenario 1000000 1 0.0005 '{"from_h": 0, "to_h": 1, "cm_per_h": 2}' > deep.json
 "$PROGRAM" deep.json deep
-test "$(wc -l < deep/profiles.csv)" -eq 2000021
+test "$(wc -l < deep/profiles.csv)" -eq 2000033
 
 sun='[{"from_h": 0, "to_h": 1, "cm_per_h": 0.05}]'
 roots='"roots": {"depth_cm": 1000000}'
