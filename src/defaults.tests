@@ -76,6 +76,23 @@ test "a buried lens holds back the water above it" {
   expect_totals(default_setup(layers, storm(3.0, 6 * hour), :free_drainage, 6 * hour), 3.83, 0.0)
 }
 
+test "a thin, buried band of clay passes no more than it should, long after it first drains" {
+  under_clay_loam = [
+    Texture.clay_loam.layer(0.2, :head(-100.0)),
+    Texture.clay.sealed_layer(1.5, :head(-100.0), 5.0),
+    Texture.sandy_loam.layer(10.0, :head(-30.0)),
+  ]
+  under_sandy_clay_loam = [
+    Texture.sandy_clay_loam.layer(1.0, :head(-100.0)),
+    Texture.silty_clay.layer(1.5, :head(-100.0)),
+    Texture.loamy_sand.layer(10.0, :head(-20.0)),
+  ]
+  (layers, hours, infiltration, drainage) =
+    each((under_clay_loam, 48, 2.530, 2.221), (under_sandy_clay_loam, 96, 4.29, 4.04))
+  setup = default_setup(layers, storm(1.0, hours * hour), :free_drainage, hours * hour)
+  expect_totals(setup, infiltration, drainage)
+}
+
 test "clay at wilting point takes in a storm slowly" {
   layers = [Texture.sandy_clay.layer(20.0, :head(-15000.0))]
   expect_totals(default_setup(layers, storm(3.0, hour), :free_drainage, hour), 0.406, 0.0)
