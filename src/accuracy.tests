@@ -2,7 +2,8 @@
 import ./column { Layer }
 import ./model { conductivity_of, content_of }
 import ./schedule { Schedule }
-import ./setups { finished, hour, minute, setup_of, storm }
+import ./setups { default_setup, finished, hour, minute, setup_of, storm }
+import ./simulation { Simulation, Tally }
 import ./soil { Soil }
 import ./textures { Texture, is_close }
 
@@ -67,6 +68,56 @@ test "steady rain on two layers gives the profile of Darcy's law" {
     head = steady_head(layers[0].soil, layers[1].soil, 0.1, 20.0 - cell.depth)
     expect is_close(run.state.column.moisture[index].head, head, 0.015)
   }
+}
+
+// Whether a steady flow needs any pressure at the surface, by Darcy's law from this head at the
+// bottom. No step changes the head by much more than 1%.
+fn needs_a_pond(layers: [Layer], flow: F64, bottom_head: F64) -> Bool {
+  var head = bottom_head
+  for layer in reverse layers {
+    var left = layer.thickness
+    while left > 0.0 {
+      slope = flow / conductivity_of(layer.soil, head) - 1.0
+      climb = min(left, min(layer.thickness / 200.0, 0.01 * (head.abs() + 0.01) / slope.abs()))
+
+      // Soil that can pass the flow under suction never saturates, though a step could overshoot.
+      highest = if flow <= layer.soil.ks { max(head, 0.0) } else { F64.infinity() }
+      head = min(head + slope * climb, highest)
+      left -= climb
+    }
+  }
+
+  head > 0.0
+}
+
+type Millimeters = Int where 1 <= it <= 60
+type Cut = Int where 1 <= it <= 100
+
+// An error in a steady flow never stops adding up, so the allowance's 0.02 cm is of no help. The
+// steps can be long, since a steady flow doesn't depend on them.
+test "a flood passes through any buried band within 5% of Darcy's law, on the default cells" (
+  cover: Texture,
+  depth: Millimeters,
+  thickness: Millimeters,
+  cut: Cut,
+  below: Texture,
+) {
+  set_time_limit(120s)
+  band = each(Texture.clay, :silty_clay, :sandy_clay, :silt, :loam, :sand)
+  layers = [
+    cover.layer(F64(depth) / 10.0, :head(-10.0)),
+    band.sealed_layer(F64(thickness) / 10.0, :head(-10.0), F64(cut)),
+    below.layer(2.0, :head(-20.0)),
+  ]
+  var setup = default_setup(layers, storm(1000.0, 4000 * hour), :head(-20.0), 4000 * hour)
+  setup.steps.max = 100 * hour
+  var run = Simulation(setup), tally = Tally {}
+  run.run_until(3000 * hour, edit tally)
+  earlier = run.state.ledger.drainage
+  run.run_until(4000 * hour, edit tally)
+  flow = (run.state.ledger.drainage - earlier) / 1000.0
+  expect run.status == :complete
+  expect needs_a_pond(layers, flow / 0.95, -20.0) and not needs_a_pond(layers, flow / 1.05, -20.0)
 }
 
 // Parlange's (1975) estimate of the sorptivity: the square root of the integral, over the head, of
