@@ -12,8 +12,8 @@ None.
 6. The profiles and flows are those of the Richards equation for the soil that I described.
 7. Thin layers and dry soils get those flows without my tuning the grid. At the default settings,
    infiltration, drainage, evaporation and transpiration are within 5% plus 0.02 cm, for the soils
-   that README.md names. The exception is drainage just as a wetting front first drains from any
-   column, which can be further off (README.md, Accuracy).
+   that README.md names. That includes short showers and buried bands. The exception is drainage just
+   as a wetting front first drains from any column, which can be further off (README.md, Accuracy).
 8. Columns of ordinary soils that finished before still finish, inside my balance tolerance.
 9. No cell is thicker than `cell_cm`, or holds two soils.
 10. Over any stretch of a run, evaporation and transpiration are each from zero to their potential,
@@ -49,8 +49,8 @@ None.
 - `"sensors_cm": null` is refused, since it isn't a list.
 - An unknown field in the scenario is refused. A refused scenario leaves earlier results untouched.
 - Times are rounded to a microsecond, and go up to a billion hours. A column has at most a million
-  cells of `cell_cm`, not counting the 6 to 21 finer ones that each layer gains, up to 10 more near the
-  surface, or those that roots add. The spec gives neither limit.
+  cells of `cell_cm`, not counting the finer ones at its edges, in thin or shallow layers, or among
+  roots. The spec gives neither limit.
 - A run removes the folder's earlier results before it writes anything, even if the disk is full.
   That includes an earlier run's `sensors.csv` when this one has no sensors.
 - A `sensors.csv` is also mine if it's empty, is a link, or has a byte order mark or a CR in its first

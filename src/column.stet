@@ -95,7 +95,7 @@ pub fn Column.new(layers: Layers, cell_size: Positive, root_depth: F64 = 0.0) ->
     needed =
       cells_in(layer.thickness, cell_size).to_int(0, room) else fail ColumnError.too_many_cells
     room -= needed
-    count = max(needed, fewest_cells(cell_size))
+    count = max(needed, fewest_cells(layer, top, cell_size))
     full_size = layer.thickness / F64(count)
     proof enough_cells(layer.thickness, cell_size, count)
     potential = Frozen.of(Potential(layer.soil))
@@ -199,8 +199,19 @@ proof fn part_is_no_thicker(share: F64, whole: F64) {
 }
 
 // A thin layer is divided as if it were 1 cm thick, so that a smaller cell size refines it too.
-// There's nothing to gain from more than 16.
-fn fewest_cells(cell_size: F64) -> Int { cells_in(1.0, cell_size).to_int_clamped(2, 16) }
+// There's nothing to gain from more than 16. `top` is the layer's depth.
+fn fewest_cells(layer: Layer, top: F64, cell_size: F64) -> Int {
+  claim 2 <= result <= 128
+
+  if_thin = cells_in(1.0, cell_size).to_int_clamped(2, 16)
+  if top == 0.0 or not layer.soil.has_cusp() { return if_thin }
+
+  // Water that's perched on a buried layer saturates it to some depth, where the conductivity
+  // leaps. A cell can't place that leap, and the flow is off by about a third of the cell's share
+  // of the depth. So the layer is divided as if it were scaled up until its base was 8 cm down.
+  scaled = 8.0 * layer.thickness / (top + layer.thickness)
+  max(if_thin, cells_in(scaled, max(cell_size, 1.0 / 16.0)).to_int_clamped(1, 128))
+}
 
 // Returns none for a water content that this soil has at no head.
 fn Layer.initial_head(self, depth: F64) -> F64? {

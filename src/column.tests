@@ -35,6 +35,18 @@ test "slow soil's cells grow gently from its top, if that's within 1 cm of the s
   expect cells[..14].map(cell => cell.thickness) == finest.map(it => F64(it) / 128.0)
 }
 
+test "no cell of a buried band is thicker than a 16th of its base's depth, or less if they're finer" {
+  (top, thickness, size) = (each(0.1, 1.0, 5.0), each(0.3, 1.5, 4.0), each(0.5, 0.25, 0.0625))
+  layers = [Texture.sand.layer(top, :head(-10.0)), Texture.clay.layer(thickness, :head(-10.0))]
+  thickest = (top + thickness) / 16.0 * size / 0.5
+  expect Column(layers, size).cells.all(cell => cell.layer == 1 or cell.thickness <= thickest)
+}
+
+test "a column of many thin layers gains cells only near its top" {
+  layers = List.filled(200, Texture.clay.layer(1.0, :head(-10.0)))
+  expect Column(layers, 0.5).cells.count(cell => cell.depth > 7.0) == 193 * 8
+}
+
 type Hundredths = Int where 1 <= it <= 500
 
 test "the cells fill each layer exactly, and none is thicker than the cell size" (
@@ -102,7 +114,7 @@ test "the column holds the water that it was given" {
 }
 
 test "a water table is measured from the surface, in any layer" {
-  layers = [Texture.loam.layer(2.0, :head(-5.0)), Texture.loam.layer(4.0, :water_table(4.0))]
+  layers = [Texture.loam.layer(2.0, :head(-5.0)), Texture.sand.layer(4.0, :water_table(4.0))]
   expect Column(layers, 2.0).moisture.map(moisture => moisture.head)
     == List.filled(18, -5.0) + [-1.875, -1.625, -1.25, -0.5, 0.5, 1.25, 1.625, 1.875]
 }

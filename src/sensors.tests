@@ -22,11 +22,11 @@ test "that holds whichever way the layers' sum is rounded" {
 
 test "head and water content are each interpolated, and held beyond the outer centers" {
   // The second layer's centers are at 2.125, 2.375, 2.75, 3.5, 4.5, 5.25, 5.625 and 5.875 cm.
-  layers = [Texture.sand.layer(2.0, :head(-500.0)), Texture.loam.layer(4.0, :water_table(50.0))]
+  layers = [Texture.loam.layer(2.0, :head(-500.0)), Texture.sand.layer(4.0, :water_table(50.0))]
   readings = place([1.99, 2.0, 3.5, 3.75, 6.0], layers).map(it => it.read(Column(layers, 2.0)))
   expect readings.map(reading => reading.head) == [-500.0, -47.875, -46.5, -46.25, -44.125]
 
-  contents = [-47.875, -46.5, -45.5].map(head => Texture.loam.soil().at(head).water_content)
+  contents = [-47.875, -46.5, -45.5].map(head => Texture.sand.soil().at(head).water_content)
   expect readings[1].water_content == contents[0] and readings[2].water_content == contents[1]
   expect is_close(readings[3].water_content, 0.75 * contents[1] + 0.25 * contents[2], 1e-14)
 }
