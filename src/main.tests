@@ -147,6 +147,20 @@ test "transpiration is refused without roots that fit in the column" with scenar
   })
 }
 
+test "a rate that would overflow the totals is refused by name" with scenarios {
+  (scenario, field) = each(
+    (flood.replace(`"cm_per_h": 3`, `"cm_per_h": 1e308`), "rain"),
+    (flood_with(sun.replace("0.25", "1000001")), "evaporation"),
+  )
+  with_tool(() => {
+    write_file("bad.json", scenario)
+    expect run_command("bad.json out") == CommandResult {
+      exit_code: 2,
+      stderr: "richards: invalid scenario: {field}[0].cm_per_h: can't be above 1,000,000\n",
+    }
+  })
+}
+
 fn with_sensors(scenario: Str, depths: Str = "[0, 1.23456789012, 2]") -> Text {
   scenario.replace(`"bottom"`, `"sensors_cm": ` + depths + `, "bottom"`)
 }
