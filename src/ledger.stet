@@ -4,9 +4,13 @@ import ./rain { Split }
 
 part proofs/ledger
 
+// No total of weather overflows to Infinity. No step adds enough to move a float that's this large.
+const largest_total = 1e32
+
 // All of one kind of loss so far.
 pub type Total { pub readonly potential: F64 = 0.0, pub readonly actual: F64 = 0.0 }
   claim 0.0 <= @actual <= @potential
+  claim @potential <= largest_total
 
 pub type Ledger {
   pub readonly initial_storage: F64,
@@ -20,6 +24,7 @@ pub type Ledger {
 }
   claim 0.0 <= @infiltration <= @rain
   claim 0.0 <= @runoff <= @rain
+  claim @rain <= largest_total
   claim adds_up(@infiltration, @runoff, @rain, @steps)
 
 // All of the rain has soaked in or run off, except for each step's rounding. The limits are the
