@@ -39,7 +39,8 @@ None.
 - Drainage is negative when water comes up from a fixed head at the bottom.
 - No water seeps out of the surface, so a bottom head or a water table above the surface is refused.
   So is a starting `head_cm` above 0, and a starting water content at or below `theta_r`.
-- Periods in one list that overlap or are out of order are refused. Any after the end are ignored.
+- Periods in one list that overlap or are out of order are refused. Any after the end are
+  checked, and then add no water and take none.
 - A period of evaporation or transpiration adds the columns and the summary's lines for both, even if
   its rate is 0 or it comes after the end.
 - `roots` and `dry_surface_head_cm` are checked even if no period uses them, and then do nothing.

@@ -161,6 +161,16 @@ test "a rate that would overflow the totals is refused by name" with scenarios {
   })
 }
 
+test "exactly a million cm/h of all three is allowed" with scenarios {
+  losses = (sun + ", " + thirst).replace("0.25", "1e6").replace("0.125", "1e6")
+  scenario = flood_with(losses + `, "roots": {"depth_cm": 2}`)
+  with_tool(() => {
+    write_file("most.json", scenario.replace(`"cm_per_h": 3`, `"cm_per_h": 1000000`))
+    result = run_command("most.json out")
+    expect result.exit_code == 0 and result.stdout.lines()[1] == "rain            2500000 cm"
+  })
+}
+
 fn with_sensors(scenario: Str, depths: Str = "[0, 1.23456789012, 2]") -> Text {
   scenario.replace(`"bottom"`, `"sensors_cm": ` + depths + `, "bottom"`)
 }

@@ -131,6 +131,7 @@ test "potential rates follow the rain's rules" {
     ("[{noon.replace("3", "1")}]", "[0]: must start before it ends"),
     ("[{noon.replace("3", "1e10")}]", "[0].to_h: must be from a microsecond to a billion hours"),
     ("[{noon.replace("0.05", "-1")}]", "[0].cm_per_h: can't be negative"),
+    ("[{noon.replace("0.05", "1000000.001")}]", "[0].cm_per_h: can't be above 1,000,000"),
   )
   expect refusal_of("\"{field}\": {periods}") == field + message
 }

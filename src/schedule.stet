@@ -1,7 +1,7 @@
 // A rate that changes with the weather, such as the rain's. Rates are in cm/h.
 import ./ticks { Time }
 
-pub type Rate = F64 where 0.0 <= it <= F64.max_value(), "can't be negative"
+pub type Rate = F64 where it >= 0.0, "can't be negative", it <= 1e6, "can't be above 1,000,000"
 
 // The rate is steady from `from` until just before `to`.
 pub data Period { from: Time, to: Time, rate: Rate } where from < to

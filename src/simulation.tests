@@ -26,11 +26,11 @@ test "a storm's rain is all accounted for" {
 
 test "no step skips a shower, however short" {
   var rainfall = Schedule.empty()
-  expect rainfall.add(Period { from: hour + 7, to: hour + 8, rate: 3.6e9 })
+  expect rainfall.add(Period { from: hour + 7, to: hour + 8, rate: 9e5 })
   expect rainfall.add(Period { from: 90 * minute, to: 9 * hour, rate: 0.5 })
   run = finished(Setup { ..cloudburst(), rainfall })
   expect run.status == :complete
-  expect is_close(run.state.ledger.rain, 1.0 + 0.25, 1e-12)
+  expect is_close(run.state.ledger.rain, 0.00025 + 0.25, 1e-12)
 }
 
 test "after failed steps, a run is just where it would be if it had never tried them" {
