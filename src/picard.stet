@@ -22,7 +22,7 @@ pub data Convergence {
 
   // Most steps take a few. But a water table can leap through nearly saturated clay in an instant,
   // and then it needs one for each cell that it passes, however short the step is.
-  max_iterations: Iterations = 1000,
+  max_iterations: Iterations = 1200,
 }
 
 Convergence is Json { head as "head_cm" }

@@ -36,3 +36,16 @@ scenario 30 1 8760 "$storms" > year.json
 "$PROGRAM" year.json year
 test "$(wc -l < year/flows.csv)" -eq 8762
 tail -n 1 year/flows.csv | grep -q '^8760,1095,'
+
+# A closed column of clay needs an iteration for each cell as it fills, and shallow layers add cells.
+clay='"soil": {"theta_r": 0.068, "theta_s": 0.38, "alpha_per_cm": 0.008, "n": 1.09, "ks_cm_per_h": 0.2}'
+layers=$(for cm in 0.2 0.5 1.5 3 475; do
+  echo "{\"thickness_cm\": $cm, $clay, \"initial\": {\"head_cm\": -100}}"
+done | paste -s -d, -)
+cat > closed.json <<END
+{
+  "layers": [$layers], "rain": [{"from_h": 0, "to_h": 45, "cm_per_h": 0.19}], "bottom": "no_flow",
+  "balance_tolerance_cm": 0.001, "duration_h": 45, "flows_every_h": 12, "profiles_every_h": 45
+}
+END
+"$PROGRAM" closed.json closed
