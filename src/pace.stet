@@ -56,10 +56,10 @@ pub fn Pace.keep_up_with(edit self, turnover: F64) {
   }
 }
 
-// A step that the surface floods in takes in too much, by a share of its rain. The next shower
-// repeats that, however slight it is. So a shower starts with a step of a 16th of its length, or of
-// the longest step if that's less.
-pub fn Pace.start_shower(edit self, length: Int) {
+// A step that the surface floods in takes in too much, and one that it dries out in gives up too
+// much. Every shower repeats that, however slight it is. So such a spell of weather starts with a
+// step of a 16th of its length, or of the longest step if that's less.
+pub fn Pace.restart(edit self, length: Int) {
   claim @planned <= old @planned
   claim @planned <= max(length / 16, @limits.min)
   claim @limits == old @limits

@@ -34,9 +34,9 @@ test "steps are held back while water moves fast, but never below the minimum" {
   expect pace.planned == planned
 }
 
-test "a shower starts with a 16th of its length or of the longest step, within the limits" {
+test "a restart takes a 16th of the spell or of the longest step, within the limits" {
   (first, length, planned) = each((800, 480, 30), (800, 9000, 100), (800, 1, 10), (20, 480, 20))
   var pace = Pace(Limits { min: 10, first, max: 1600 })
-  pace.start_shower(length)
+  pace.restart(length)
   expect pace.planned == planned
 }

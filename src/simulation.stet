@@ -221,8 +221,11 @@ pub fn Simulation.attempt(edit self, pause: Time) -> Attempt {
       turnover = step.column.moved_since(@state.column) / forcing.hours
       coming = @setup.rainfall.spell_at(@state.time)
       @pace.keep_up_with(turnover + (coming.rate - rain).abs())
-      if coming.rate > rain and step.column.holds_back(coming.rate) and coming.until is some(end) {
-        @pace.start_shower(end - @state.time)
+
+      may_flood = coming.rate > rain and step.column.holds_back(coming.rate)
+      starts_to_dry = coming.rate < min(rain, @setup.evaporation.spell_at(@state.time).rate)
+      if may_flood or starts_to_dry {
+        @pace.restart((coming.until else ticks.latest) - @state.time)
       }
 
       @state.ledger.record(
