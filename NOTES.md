@@ -1,7 +1,8 @@
 # Notes
 
 ## Open questions
-None.
+- Does rule 7 cover showers of about a second on clay that's cut a hundredfold? A few hundred of those
+  would pass its allowance (README.md, Accuracy). Covering them would take finer cells at the surface.
 
 ## Rules that must always hold
 1. A step that fails to settle leaves no trace in my results, and is tried again at half the length.
@@ -28,6 +29,10 @@ None.
 17. A run never removes or overwrites a probe log of mine.
 
 ## Other rules
+- Runoff has no allowance of its own: it's off by as many cm as infiltration. A `max_s` of 900 can lose
+  all of a short shower's runoff.
+- Deep or finely divided clay can stop as a closed column fills.
+- Heads in gravel that's sealed between very tight liners can be wrong.
 - The mismatch is signed, so an early gain and a later loss can cancel.
 - Rain that the soil can't absorb runs off at once. There's no pond.
 - The tables have the start, each multiple of their interval, and the last time that was reached.
@@ -40,7 +45,8 @@ None.
 - No water seeps out of the surface, so a bottom head or a water table above the surface is refused.
   So is a starting `head_cm` above 0, and a starting water content at or below `theta_r`.
 - Periods in one list that overlap or are out of order are refused. Any after the end are
-  checked, and then add no water and take none.
+  checked, and then add no water and take none. Transpiration after the end still splits the roots'
+  cells, so a shortened season keeps its grid.
 - A period of evaporation or transpiration adds the columns and the summary's lines for both, even if
   its rate is 0 or it comes after the end.
 - `roots` and `dry_surface_head_cm` are checked even if no period uses them, and then do nothing.

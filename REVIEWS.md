@@ -1,4 +1,6 @@
 # Reviews
+The mixed results, the deleted log, the showers and the buried clay have since been fixed. The owner
+left the other points as they are, and README.md gives them as limits.
 
 ## 2027-01-07, of 72acd24
 Two more bugs, the second a small one. The code hasn't changed since the review below, so its two stand.
