@@ -33,7 +33,7 @@ test "the shares total 1 on any grid, wherever the roots end" (
 ) {
   layers = [upper, lower].map(it => Texture.loam.layer(F64(it) / 100.0, :head(-100.0)))
   depth = each(F64(upper + lower) / 100.0 * F64(reach) / 500.0, 1e-300)
-  column = Column(layers, F64(size) / 100.0, each(0.0, depth))
+  column = Column(layers, F64(size) / 100.0, each(none, some(depth)))
   shares = column.cells.map(cell => Roots { depth, shape }.draw(cell, -100.0))
   expect is_close(shares.sum(), 1.0, 1e-12) and shares.all(share => share >= 0.0)
 }

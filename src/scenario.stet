@@ -3,6 +3,7 @@ import json { Json }
 import math
 import ./column { Column, Layers, NonNegative }
 import ./flow { Bottom, DryHead }
+import ./grid
 import ./pace
 import ./picard { Convergence }
 import ./roots { Roots }
@@ -75,7 +76,7 @@ fn scenario_of(document: Document) -> Scenario {
   claim if succeeds {
     every cell in result.setup.column.cells {
       column.has_its_layers_soil(cell, document.layers)
-        and column.is_thin_enough(cell.thickness, document.cell_cm)
+        and grid.is_thin_enough(cell.thickness, document.cell_cm)
     }
   }
 
@@ -132,7 +133,7 @@ fn span_of(field: Str, time: Time?) -> Span {
 
 fn column_of(document: Document) -> Column {
   is_transpiring = document.transpiration.any(entry => entry.cm_per_h > 0.0)
-  root_depth = if document.roots is some(given) and is_transpiring { F64(given.depth) } else { 0.0 }
+  root_depth = if is_transpiring { document.roots?.depth } else { none }
   Column(document.layers, document.cell_cm, root_depth) catch e {
     fail match e {
       :too_many_cells => invalid("cell_cm", "would make more than a million cells")

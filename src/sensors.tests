@@ -61,7 +61,7 @@ test "a sensor at each hundredth of a cm reads what a plain search gives" (
     + [thicknesses.size]
 
   layers = loams(thicknesses.map(it => F64(it) / 100.0))
-  var column = Column(layers, F64(size) / 100.0, each(0.0, F64(root_depth) / 100.0))
+  var column = Column(layers, F64(size) / 100.0, each(none, some(F64(root_depth) / 100.0)))
   for index in 0..column.cells.size { _ = column.set_head(index, F64(index * 37 % 101) - 110.0) }
 
   sensors = place(indexes(owners.size).map(at => F64(at) / 100.0), layers)
