@@ -2,6 +2,7 @@
 import cli
 import io
 import system
+import ./names
 import ./report
 import ./results { Results }
 import ./scenario { Scenario }
@@ -13,7 +14,7 @@ claim never uses io.Folder.rename_new except [Results.finish]
 
 claim never uses files except [
   io.read,
-  results.would_replace,
+  names.would_replace,
   Results.start,
   Results.add,
   Results.finish,
@@ -107,7 +108,7 @@ fn execute(options: Options) -> Exit {
   plan = read_scenario(options)
   folder = options.folder.path()
   (run, tally) = {
-    if results.would_replace(folder, options.scenario.path()) {
+    if names.would_replace(folder, options.scenario.path()) {
       fail Failure { exit: :bad_input, message: "the results would replace the scenario file" }
     }
 
@@ -115,7 +116,7 @@ fn execute(options: Options) -> Exit {
   } catch e {
     why: Text = match e {
       Failure(failure) => fail failure
-      results.InTheWay(file) =>
+      names.InTheWay(file) =>
         "\"{file.path}\" isn't a run's table, so move it or choose another folder"
       io.Error { reason: :busy, .. } => "another run is using that folder"
       io.Error(error) => "{error}"

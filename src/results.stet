@@ -1,18 +1,11 @@
 // The folder of results. A table only gets its proper name once the run is complete, so that one
 // which is cut short in any way, even by a kill, is marked wherever it's copied to.
 import io
+import ./names { InTheWay, Table }
 import ./report
 import ./sensors { Sensor }
 import ./simulation { Simulation, State, Tally }
 import ./ticks { Time }
-
-const summary_name = "summary.txt"
-
-pub table Table | final_name: Str | draft_name: Str {
-  flows         | "flows.csv"     | "flows.INCOMPLETE.csv"
-  profiles      | "profiles.csv"  | "profiles.INCOMPLETE.csv"
-  sensors       | "sensors.csv"   | "sensors.INCOMPLETE.csv"
-}
 
 type Draft { file: io.File, last_time: Time? = none }
 
@@ -24,69 +17,47 @@ pub type Results {
   lock: io.Lock,
 }
 
-// One of the user's own files has the name that a table needs.
-pub data InTheWay { path: Text }
-
-type Owner = nobody | earlier_run | user
-
-// Whose sensors.csv is in the folder. It's a likely name for a probe's log, so only a plain file
-// whose first line is the table's header counts as a run's.
-fn owner_of_sensors(folder: io.Folder) -> Owner {
-  found = folder.stat(Table.sensors.final_name) else return :nobody
-  if found.kind is not :file { return :user }
-
-  header = report.sensors_header
-  start = folder.open(Table.sensors.final_name).read_exact(0, min(found.size, header.size))
-  if start?.cut('\n').0 == header.trim_end().bytes { :earlier_run } else { :user }
-}
-
-// Whether a run that writes to `folder` would replace this file. One named sensors.csv is safe,
-// since no scenario starts with that table's header.
-pub fn would_replace(folder: Path, file: Path) -> Bool {
-  io.is_same_file(file, "{folder}/{summary_name}") or Table.all.any(table => {
-    (table is not :sensors and io.is_same_file(file, "{folder}/{table.final_name}"))
-      or io.is_same_file(file, "{folder}/{table.draft_name}")
-  })
-}
-
-// Fails with :busy if another run is writing there. An earlier run's results are withdrawn first,
-// starting with its summary, so that they can't be taken for this one's. Nothing is written until
-// they're gone, since a write fails on a full disk.
+// Fails with :busy if another run is writing there, and with InTheWay if a probe log is.
 pub fn Results.start(path: Path, with_losses: Bool, take sensors: List<Sensor>) -> Results {
   claim before io.Folder.remove(_, name) {
-    last owner_of_sensors returned owner
+    last names.owner_of_sensors returned owner
       and (owner is not :user or (old sensors).is_empty())
       and (owner is :earlier_run or name != "sensors.csv")
   }
 
   folder = io.Folder.open_or_create(path)
   lock = folder.lock(0s)
-  owner = owner_of_sensors(folder)
-  if owner is :user and not sensors.is_empty() {
-    fail InTheWay { path: folder.name_of(Table.sensors.final_name) }
-  }
-
-  folder.remove(summary_name)
-  for table in Table.all {
-    if table is not :sensors or owner is :earlier_run { folder.remove(table.final_name) }
-    folder.remove(table.draft_name)
-  }
-
-  folder.save(summary_name, report.unfinished)
-  var drafts = Map<Table, Draft>()
-  drafts[:flows] = start_draft(folder, :flows, report.flows_header(with_losses))
-  drafts[:profiles] = start_draft(folder, :profiles, report.profiles_header)
-  if not sensors.is_empty() {
-    drafts[:sensors] = start_draft(folder, :sensors, report.sensors_header)
-  }
-
+  tables = tables_for(sensors)
+  withdraw(folder, names.to_remove(folder, tables))
+  drafts = start_drafts(folder, tables, with_losses)
   Results { folder, drafts, with_losses, sensors, lock }
 }
 
-fn start_draft(folder: io.Folder, table: Table, header: Str) -> Draft {
-  file = folder.create_new(table.draft_name, none)
-  file.add(header)
-  Draft { file }
+fn tables_for(sensors: [Sensor]) -> List<Table> {
+  if sensors.is_empty() { [:flows, :profiles] } else { [:flows, :profiles, :sensors] }
+}
+
+// Removes an earlier run's results, so that they can't be taken for this one's, and marks the
+// folder as unfinished. Nothing is written until they're gone, since a write fails on a full disk.
+fn withdraw(folder: io.Folder, earlier: [Str]) {
+  for name in earlier { folder.remove(name) }
+  folder.save(names.summary, report.unfinished)
+}
+
+fn start_drafts(folder: io.Folder, tables: [Table], with_losses: Bool) -> Map<Table, Draft> {
+  var drafts = Map<Table, Draft>()
+  for table in tables {
+    file = folder.create_new(table.draft_name, none)
+    file.add(match table {
+      :flows => report.flows_header(with_losses)
+      :profiles => report.profiles_header
+      :sensors => report.sensors_header
+    })
+
+    drafts[table] = Draft { file }
+  }
+
+  drafts
 }
 
 // Each time is written only once, since a run may stop just where it has already reported. This
@@ -116,9 +87,7 @@ pub fn Results.finish(self, run: Simulation, tally: Tally) {
   }
 
   if run.status is :complete {
-    // A log may have been started since the run was. The sensors go first, so that no table then
-    // gets its proper name.
-    for table in reverse Table.all {
+    for table in names.naming_order {
       if not @drafts.has(table) { continue }
       @folder.rename_new(
         table.draft_name, table.final_name,
@@ -129,5 +98,5 @@ pub fn Results.finish(self, run: Simulation, tally: Tally) {
   }
 
   // This comes last, so that a summary never says more than the tables hold.
-  @folder.save(summary_name, report.summary(run, tally))
+  @folder.save(names.summary, report.summary(run, tally))
 }
