@@ -3,7 +3,7 @@ import cli
 import io
 import system
 import ./names
-import ./report
+import ./report { Layout }
 import ./results { Results }
 import ./scenario { Scenario }
 import ./simulation { Simulation, Tally }
@@ -51,7 +51,8 @@ fn next_multiple(time: Time, interval: Span) -> Int { (time / interval + 1) * in
 
 // The tables get the start, each multiple of their interval, and the last time that was reached.
 // The sensors share the flows' interval, since a pause of their own would change the timesteps.
-fn simulate_into(folder: Path, take plan: Scenario) -> (Simulation, Tally) {
+// Returns the run as it ended, and its summary.
+fn simulate_into(folder: Path, take plan: Scenario) -> (Simulation, Text) {
   claim if succeeds {
     result.0.status is not :running and last Results.finish(run: result.0) returned _
   }
@@ -72,7 +73,7 @@ fn simulate_into(folder: Path, take plan: Scenario) -> (Simulation, Tally) {
   ]
 
   Scenario { setup, flows_every, profiles_every, sensors } = take plan
-  var output = Results.start(folder, report.shows_losses(setup), sensors)
+  var output = Results.start(folder, Layout(setup, sensors))
   var run = Simulation(setup), tally = Tally {}
   loop {
     time = run.state.time
@@ -89,8 +90,8 @@ fn simulate_into(folder: Path, take plan: Scenario) -> (Simulation, Tally) {
     run.run_until(min(next_report, run.setup.duration), edit tally)
   }
 
-  output.finish(run, tally)
-  (run, tally)
+  summary = output.finish(run, tally)
+  (run, summary)
 }
 
 fn execute(options: Options) -> Exit {
@@ -107,7 +108,7 @@ fn execute(options: Options) -> Exit {
 
   plan = read_scenario(options)
   folder = options.folder.path()
-  (run, tally) = {
+  (run, summary) = {
     if names.would_replace(folder, options.scenario.path()) {
       fail Failure { exit: :bad_input, message: "the results would replace the scenario file" }
     }
@@ -125,13 +126,12 @@ fn execute(options: Options) -> Exit {
     fail Failure { exit: :cannot_write, message: "couldn't write the results: {why}" }
   }
 
-  summary = report.summary(run, tally).trim_end()
   if run.status is :complete {
-    Console.print(summary)
+    Console.print(summary.trim_end())
     return :complete
   }
 
-  io.print_error(summary)
+  io.print_error(summary.trim_end())
   :stopped_early
 }
 

@@ -3,14 +3,18 @@ import ./sensors { Sensor }
 import ./simulation { Setup, Simulation, State, Tally }
 import ./ticks
 
-// Evaporation and transpiration are only reported if the scenario has a period of either.
-pub fn shows_losses(setup: Setup) -> Bool {
-  not setup.evaporation.periods.is_empty() or not setup.transpiration.periods.is_empty()
+// What a run's results show besides the usual. It's decided once, for the tables and the summary.
+pub type Layout { shows_losses: Bool, pub readonly sensors: List<Sensor> }
+
+// Evaporation and transpiration are only shown if the scenario has a period of either.
+pub fn Layout.new(setup: Setup, take sensors: List<Sensor>) -> Layout {
+  periods = setup.evaporation.periods.size + setup.transpiration.periods.size
+  Layout { shows_losses: periods > 0, sensors }
 }
 
-pub fn flows_header(with_losses: Bool) -> Text {
+pub fn Layout.flows_header(self) -> Text {
   var header = "time_h,rain_cm,infiltration_cm,runoff_cm,drainage_cm,storage_cm,mismatch_cm"
-  if with_losses {
+  if @shows_losses {
     header.add(",potential_evaporation_cm,evaporation_cm")
     header.add(",potential_transpiration_cm,transpiration_cm")
   }
@@ -33,7 +37,7 @@ fn number(value: F64, digits: Int = 10) -> Text {
 // Times get more digits, so that rows a moment apart in a long run can be told apart.
 fn time_of(state: State) -> Text { number(ticks.hours(state.time), 15) }
 
-pub fn flows_row(state: State, with_losses: Bool) -> Text {
+pub fn Layout.flows_row(self, state: State) -> Text {
   ledger = state.ledger
   totals = [
     ledger.rain,
@@ -44,7 +48,7 @@ pub fn flows_row(state: State, with_losses: Bool) -> Text {
   ]
   var row = "{time_of(state)},{totals.map(total => number(total)).join(",")}"
   row.add(",{number(state.mismatch(), 4)}")
-  if with_losses {
+  if @shows_losses {
     for total in [ledger.evaporation, ledger.transpiration] {
       row.add(",{number(total.potential)},{number(total.actual)}")
     }
@@ -65,10 +69,10 @@ pub fn profile_rows(state: State) -> Text {
   rows
 }
 
-pub fn sensor_rows(state: State, sensors: [Sensor]) -> Text {
+pub fn Layout.sensor_rows(self, state: State) -> Text {
   time = time_of(state)
   var rows = ""
-  for sensor in sensors {
+  for sensor in @sensors {
     reading = sensor.read(state.column)
     rows.add("{time},{number(sensor.depth)},{sensor.layer},")
     rows.add("{number(reading.head)},{number(reading.water_content)}\n")
@@ -104,7 +108,7 @@ fn verdict(run: Simulation) -> Text {
   }
 }
 
-pub fn summary(run: Simulation, tally: Tally) -> Text {
+pub fn Layout.summary(self, run: Simulation, tally: Tally) -> Text {
   ledger = run.state.ledger
   var text = verdict(run) + """
     rain            {cm(ledger.rain)}
@@ -113,7 +117,7 @@ pub fn summary(run: Simulation, tally: Tally) -> Text {
     drainage        {cm(ledger.drainage)}
 
     """
-  if shows_losses(run.setup) {
+  if @shows_losses {
     text.add("evaporation     {cm(ledger.evaporation.actual)}\n")
     text.add("transpiration   {cm(ledger.transpiration.actual)}\n")
   }

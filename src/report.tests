@@ -21,7 +21,7 @@ test "each number goes under its own heading" {
   var ledger = Ledger(1.0)
   ledger.record(Split(9.0, 5.0), 3.0, Loss.zero(), Loss.zero(), 1.0)
   state = State { time: 90 * minute, column: Column(layers, 2.0), ledger }
-  expect flows_row(state, with_losses: false) == "1.5,9,5,4,3,1.24,-1.76\n"
+  expect Layout { shows_losses: false, sensors: [] }.flows_row(state) == "1.5,9,5,4,3,1.24,-1.76\n"
   rows = profile_rows(state).lines()
   expect rows.size == 26
   expect rows[13] == "1.5,0.875,1,0.875,0.43,0.25" and rows[21] == "1.5,2.375,2,0,0.38,0.25"
@@ -31,7 +31,8 @@ test "the losses come last, each after its potential" {
   var ledger = Ledger(1.0)
   ledger.record(Split(9.0, 5.0), 3.0, Loss(0.75, 0.5), Loss(2.0, 0.25), 1.0)
   state = State { time: hour, column: Column([Texture.loam.layer(2.0, :head(0.0))], 2.0), ledger }
-  expect flows_row(state, with_losses: true) == "1,9,5,4,3,0.86,-1.39,0.75,0.5,2,0.25\n"
+  expect Layout { shows_losses: true, sensors: [] }.flows_row(state)
+    == "1,9,5,4,3,0.86,-1.39,0.75,0.5,2,0.25\n"
 }
 
 // It passes 1 cm/h, so that no rounding shows in the mismatch.
@@ -47,7 +48,7 @@ fn flooded() -> Setup {
 fn summary_of(setup: Setup) -> Text {
   var run = Simulation(setup), tally = Tally {}
   run.run_until(hour, edit tally)
-  summary(run, tally)
+  Layout(setup, []).summary(run, tally)
 }
 
 test "a complete run's summary gives its totals" {

@@ -2,8 +2,7 @@
 // which is cut short in any way, even by a kill, is marked wherever it's copied to.
 import io
 import ./names { InTheWay, Table }
-import ./report
-import ./sensors { Sensor }
+import ./report { Layout }
 import ./simulation { Simulation, State, Tally }
 import ./ticks { Time }
 
@@ -12,29 +11,28 @@ type Draft { file: io.File, last_time: Time? = none }
 pub type Results {
   folder: io.Folder,          // held open, so that it's the same one wherever it's moved to
   drafts: Map<Table, Draft>,  // the tables that this run writes
-  with_losses: Bool,
-  sensors: List<Sensor>,
+  layout: Layout,
   lock: io.Lock,
 }
 
 // Fails with :busy if another run is writing there, and with InTheWay if a probe log is.
-pub fn Results.start(path: Path, with_losses: Bool, take sensors: List<Sensor>) -> Results {
+pub fn Results.start(path: Path, take layout: Layout) -> Results {
   claim before io.Folder.remove(_, name) {
     last names.owner_of_sensors returned owner
-      and (owner is not :user or (old sensors).is_empty())
+      and (owner is not :user or (old layout).sensors.is_empty())
       and (owner is :earlier_run or name != "sensors.csv")
   }
 
   folder = io.Folder.open_or_create(path)
   lock = folder.lock(0s)
-  tables = tables_for(sensors)
+  tables = tables_of(layout)
   withdraw(folder, names.to_remove(folder, tables))
-  drafts = start_drafts(folder, tables, with_losses)
-  Results { folder, drafts, with_losses, sensors, lock }
+  drafts = start_drafts(folder, tables, layout)
+  Results { folder, drafts, layout, lock }
 }
 
-fn tables_for(sensors: [Sensor]) -> List<Table> {
-  if sensors.is_empty() { [:flows, :profiles] } else { [:flows, :profiles, :sensors] }
+fn tables_of(layout: Layout) -> List<Table> {
+  if layout.sensors.is_empty() { [:flows, :profiles] } else { [:flows, :profiles, :sensors] }
 }
 
 // Removes an earlier run's results, so that they can't be taken for this one's, and marks the
@@ -44,12 +42,12 @@ fn withdraw(folder: io.Folder, earlier: [Str]) {
   folder.save(names.summary, report.unfinished)
 }
 
-fn start_drafts(folder: io.Folder, tables: [Table], with_losses: Bool) -> Map<Table, Draft> {
+fn start_drafts(folder: io.Folder, tables: [Table], layout: Layout) -> Map<Table, Draft> {
   var drafts = Map<Table, Draft>()
   for table in tables {
     file = folder.create_new(table.draft_name, none)
     file.add(match table {
-      :flows => report.flows_header(with_losses)
+      :flows => layout.flows_header()
       :profiles => report.profiles_header
       :sensors => report.sensors_header
     })
@@ -66,17 +64,19 @@ pub fn Results.add(edit self, table: Table, state: State) {
   edit draft = @drafts.get(table) else return
   if draft.last_time == state.time { return }
   draft.file.add(match table {
-    :flows => report.flows_row(state, @with_losses)
+    :flows => @layout.flows_row(state)
     :profiles => report.profile_rows(state)
-    :sensors => report.sensor_rows(state, @sensors)
+    :sensors => @layout.sensor_rows(state)
   })
 
   draft.last_time = state.time
 }
 
-pub fn Results.finish(self, run: Simulation, tally: Tally) {
+// Returns the summary that it saved.
+pub fn Results.finish(self, run: Simulation, tally: Tally) -> Text {
   claim if run.status is not :complete { io.Folder.rename_new never called }
-  claim before io.Folder.save(_, _, text) { text == report.summary(run, tally).bytes }
+  claim before io.Folder.save(_, _, text) { text == @layout.summary(run, tally).bytes }
+  claim if succeeds { result == @layout.summary(run, tally) }
 
   for table, draft in @drafts {
     draft.file.sync()
@@ -98,5 +98,7 @@ pub fn Results.finish(self, run: Simulation, tally: Tally) {
   }
 
   // This comes last, so that a summary never says more than the tables hold.
-  @folder.save(names.summary, report.summary(run, tally))
+  summary = @layout.summary(run, tally)
+  @folder.save(names.summary, summary)
+  summary
 }
