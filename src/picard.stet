@@ -51,11 +51,6 @@ pub data Step {
 // `depth` is that of the highest cell that was still changing.
 pub type Outcome = settled(Step) | unsettled(depth: F64)
 
-// An iteration leaks the water by which the curves stray from the slopes that it followed. That
-// adds up over a long run, so a settled step that leaks more than this, in cm, gets one more
-// iteration.
-const small_leak = 1e-10
-
 // What README.md promises of each cell in a settled step. `wanted` is the change of head that the
 // equations called for. This is false of a NaN.
 spec fn is_within(tolerances: Convergence, before: Moisture, after: Moisture, wanted: F64) -> Bool {
@@ -115,65 +110,85 @@ pub fn solve(start: Column, forcing: Forcing, convergence: Convergence) -> Outco
     invariant identical(guess.cells, start.cells)
 
     iterations += 1
-    spec previous = guess
     proposal = propose(start, guess, forcing)
     is_last = iterations >= convergence.max_iterations
     stride = if is_last { 1.0 } else { relax.stride(iterations) }
-    var restless_depth: F64? = none, leak = 0.0, missed_uptake = 0.0
-    for index, cell in start.cells {
-      invariant identical(guess.cells, start.cells)
-      invariant every i in index..start.cells.size {
-        identical(guess.moisture[i], previous.moisture[i])
+    match move_heads(edit guess, start.cells, proposal, stride, forcing, convergence) {
+      :overflowed(depth) => return :unsettled(depth)
+      :restless(depth) => {
+        if is_last { return :unsettled(depth) }
+        was_calm = false
       }
-
-      invariant if restless_depth is none {
-        every i in 0..index {
-          is_within(convergence, previous.moisture[i], guess.moisture[i], proposal.changes[i])
+      :calm(leaks) => {
+        is_tight = is_last or leaks.are_small(forcing.hours, was_calm)
+        if iterations >= 2 and stride == 1.0 and is_tight {
+          return :settled(step_of(guess, proposal, forcing, iterations))
         }
+
+        was_calm = true
       }
-
-      change = proposal.changes[index]
-      if not change.is_finite() { return :unsettled(cell.depth) }
-
-      before = guess.moisture[index]
-      head = relax.next_head(cell, before, stride * change)
-      after = guess.set_head(index, forcing.stopped_at_wilting(cell, before.head, head))
-      if restless_depth is none and not convergence.is_met(before, after, change) {
-        restless_depth = cell.depth
-      }
-
-      leak += cell.thickness
-        * (after.water_content - before.water_content - before.capacity * change)
-
-      expected = forcing.uptake(cell, before.head)
-      missed_uptake += forcing.uptake(cell, after.head).base
-        - (expected.base + expected.slope * change)
     }
-
-    // Uptake from wet soil lags an iteration behind the heads, so it may need several more.
-    has_caught_up = missed_uptake.abs() * forcing.hours <= small_leak
-
-    // On a cusp, the solve can feed the sun from a bottom that only drains, and barely move a head.
-    is_supplied = proposal.barred_inflow * forcing.hours <= small_leak
-    is_tight = (has_caught_up and is_supplied and (leak.abs() <= small_leak or was_calm)) or is_last
-    if restless_depth is some(depth) {
-      if is_last { return :unsettled(depth) }
-    } else if iterations >= 2 and stride == 1.0 and is_tight {
-      Proposal { surface, evaporation, drainage, .. } = take proposal
-      transpiration = forcing.roots?.transpiration(guess, forcing.transpiration)
-        else Loss(forcing.transpiration, 0.0)
-      return :settled(Step {
-        column: guess,
-        surface,
-        evaporation,
-        transpiration,
-        drainage,
-        iterations,
-      })
-    }
-
-    was_calm = restless_depth is none
   }
+}
+
+// The step that ends with this column and has this proposal's flows.
+fn step_of(take column: Column, proposal: Proposal, forcing: Forcing, iterations: Int) -> Step {
+  Proposal { surface, evaporation, drainage, .. } = proposal
+  transpiration = forcing.roots?.transpiration(column, forcing.transpiration)
+    else Loss(forcing.transpiration, 0.0)
+  Step { column, surface, evaporation, transpiration, drainage, iterations }
+}
+
+// How far an iteration moved the cells.
+type Movement =
+  | calm(Leaks)             // none by more than the tolerances
+  | restless(depth: F64)    // this is the highest that moved further
+  | overflowed(depth: F64)  // this one's change wasn't finite, and the guess is left half moved
+
+// Moves each head of the guess toward the proposal's. `stride` is the share of each change to make.
+fn move_heads(
+  edit guess: Column,
+  cells: [Cell],
+  proposal: Proposal,
+  stride: F64,
+  forcing: Forcing,
+  convergence: Convergence,
+) -> Movement {
+  proved require cells.size == guess.cells.size, proposal.changes.size == cells.size
+  claim identical(guess.cells, old guess.cells)
+  claim if result is :calm(_) { guess.is_in_range() }
+  claim if result is :calm(_) {
+    every index, after in guess.moisture {
+      is_within(convergence, (old guess).moisture[index], after, proposal.changes[index])
+    }
+  }
+
+  var restless_depth: F64? = none, leaks = Leaks { bottom: proposal.barred_inflow }
+  for index, cell in cells {
+    invariant identical(guess.cells, old guess.cells)
+    invariant every i in index..cells.size { identical(guess.moisture[i], (old guess).moisture[i]) }
+
+    invariant if restless_depth is none {
+      every i in 0..index {
+        is_within(convergence, (old guess).moisture[i], guess.moisture[i], proposal.changes[i])
+      }
+    }
+
+    change = proposal.changes[index]
+    if not change.is_finite() { return :overflowed(cell.depth) }
+
+    before = guess.moisture[index]
+    head = relax.next_head(cell, before, stride * change)
+    after = guess.set_head(index, forcing.stopped_at_wilting(cell, before.head, head))
+    if restless_depth is not none { continue }
+    if convergence.is_met(before, after, change) {
+      leaks.add(cell, before, after, change, forcing)
+    } else {
+      restless_depth = cell.depth
+    }
+  }
+
+  if restless_depth is some(depth) { :restless(depth) } else { :calm(leaks) }
 }
 
 // This also tests the change that was proposed, so that a shortened move can't pass for a settled
@@ -184,6 +199,48 @@ fn Convergence.is_met(self, before: Moisture, after: Moisture, change: F64) -> B
     and (after.head - before.head).abs() <= allowance
     and (after.water_content - before.water_content).abs() <= @water_content
     and (after.conductivity - before.conductivity).abs() <= @conductivity * after.conductivity
+}
+
+// The three ways in which an iteration's flows can miss the water that the cells really gained.
+// Even a calm iteration leaks a little, and that adds up over a long run.
+data Leaks {
+  storage: F64 = 0.0,  // in cm: how far the water contents strayed from the slopes that it followed
+  uptake: F64 = 0.0,   // in cm/h: how far the roots' uptake strayed from its slopes
+  bottom: F64,         // in cm/h: what it counted on from a bottom that lets none in
+}
+
+// Adds the leaks of one cell, for which the equations called for this change of head.
+fn Leaks.add(
+  edit self,
+  cell: Cell,
+  before: Moisture,
+  after: Moisture,
+  change: F64,
+  forcing: Forcing,
+) {
+  @storage += cell.thickness
+    * (after.water_content - before.water_content - before.capacity * change)
+
+  expected = forcing.uptake(cell, before.head)
+  @uptake += forcing.uptake(cell, after.head).rate - (expected.rate + expected.slope * change)
+}
+
+// The most that each of the three may come to over a step, in cm. A calm step that leaks more goes
+// on iterating, if it has any iterations left.
+const small_leak = 1e-10
+
+// `was_calm` is whether the iteration before this one was calm too.
+fn Leaks.are_small(self, hours: F64, was_calm: Bool) -> Bool {
+  // This leak gets just one more iteration.
+  is_stored = @storage.abs() <= small_leak or was_calm
+
+  // Uptake from wet soil lags an iteration behind the heads, so it may need several more.
+  has_caught_up = @uptake.abs() * hours <= small_leak
+
+  // On a cusp, the solve can feed the sun from a bottom that only drains, and barely move a head.
+  is_supplied = @bottom * hours <= small_leak
+
+  is_stored and has_caught_up and is_supplied
 }
 
 // The answer to one iteration's linear equations: a change for each head, and the flows at the
@@ -275,7 +332,7 @@ fn demands_of(start: Column, guess: Column, outflows: [Flow], forcing: Forcing) 
     gain = (moisture.saturation - start.moisture[index].saturation) * cell.soil.span()
     uptake = forcing.uptake(cell, moisture.head)
     demands.push(Demand {
-      base: passed_on.base + gain * cell.thickness / forcing.hours + uptake.base,
+      base: passed_on.base + gain * cell.thickness / forcing.hours + uptake.rate,
       slope: passed_on.slope
         + moisture.capacity * cell.thickness / forcing.hours
         + trace
@@ -287,11 +344,13 @@ fn demands_of(start: Column, guess: Column, outflows: [Flow], forcing: Forcing) 
   demands
 }
 
-// What the roots take from one cell.
-fn Forcing.uptake(self, cell: Cell, head: F64) -> Demand {
-  roots = @roots else return Demand { base: 0.0, slope: 0.0 }
-  Demand {
-    base: @transpiration * roots.draw(cell, head),
+// What the roots take from one cell, if its head rises by x: rate + slope * x.
+data Uptake { rate: F64, slope: F64 }
+
+fn Forcing.uptake(self, cell: Cell, head: F64) -> Uptake {
+  roots = @roots else return Uptake { rate: 0.0, slope: 0.0 }
+  Uptake {
+    rate: @transpiration * roots.draw(cell, head),
     slope: @transpiration * roots.wilting_slope(cell, head),
   }
 }
@@ -301,7 +360,7 @@ fn Forcing.uptake(self, cell: Cell, head: F64) -> Demand {
 fn Forcing.stopped_at_wilting(self, cell: Cell, from: F64, to: F64) -> F64 {
   roots = @roots else return to
   dry = roots.stress_heads[2]
-  if to < dry < from and @uptake(cell, dry).base > 0.0 { dry } else { to }
+  if to < dry < from and @uptake(cell, dry).rate > 0.0 { dry } else { to }
 }
 
 // The same demand, as the cell above feels it through this face.
