@@ -1,5 +1,8 @@
-// How long each timestep is: halved after a failure, grown again after a success, and held back
-// while water is moving fast.
+// Every rule for how long a timestep is. It's halved after a failure and grown again after a
+// success, held back while water is moving fast, and shortened as a shower starts or ends.
+import ./column { Column }
+import ./picard { Step }
+import ./schedule { Rate }
 import ./ticks { Span }
 
 pub data Limits { min: Span, first: Span, max: Span } where min <= first <= max
@@ -32,8 +35,27 @@ pub fn Pace.halve(edit self, failed: Span) -> Bool {
   true
 }
 
+// The weather from the end of a step on. `evaporation` is the potential rate, and `rain_lasts` is
+// the time until the rain next changes.
+pub data Outlook { rain: Rate, evaporation: Rate, rain_lasts: Int }
+
+// Plans the step after one that was kept, which took the column from `start` in this many hours.
+pub fn Pace.plan_after(edit self, start: Column, step: Step, hours: F64, outlook: Outlook) {
+  claim @limits == old @limits
+
+  @grow(step.iterations)
+
+  // A change of rain can add its whole size to the next step's turnover.
+  past_rain = step.surface.rain
+  @keep_up_with(step.column.moved_since(start) / hours + (outlook.rain - past_rain).abs())
+
+  if outlook.may_flood(past_rain, step.column) or outlook.starts_to_dry(past_rain) {
+    @ease_into(outlook.rain_lasts)
+  }
+}
+
 // Even a hard step is followed by a little growth, or a run whose steps were all hard would crawl.
-pub fn Pace.grow(edit self, iterations: Int) {
+fn Pace.grow(edit self, iterations: Int) {
   claim @planned > old @planned or @planned == @limits.max
   claim @limits == old @limits
 
@@ -46,7 +68,7 @@ const brisk = 4.0
 
 // A step that moves much water smears the wetting front, which then drains too soon. So the longest
 // step shrinks in proportion to the turnover: all that the cells gain or lose in an hour.
-pub fn Pace.keep_up_with(edit self, turnover: F64) {
+fn Pace.keep_up_with(edit self, turnover: F64) {
   claim @planned <= old @planned
   claim if turnover <= brisk { @planned == old @planned }
   claim @limits == old @limits
@@ -56,10 +78,18 @@ pub fn Pace.keep_up_with(edit self, turnover: F64) {
   }
 }
 
+// The rain rises to more than some layer can pass.
+fn Outlook.may_flood(self, past_rain: Rate, column: Column) -> Bool {
+  @rain > past_rain and column.holds_back(@rain)
+}
+
+// The rain falls to less than could evaporate.
+fn Outlook.starts_to_dry(self, past_rain: Rate) -> Bool { @rain < min(past_rain, @evaporation) }
+
 // A step that the surface floods in takes in too much, and one that it dries out in gives up too
 // much. Every shower repeats that, however slight it is. So such a spell of weather starts with a
 // step of a 16th of its length, or of the longest step if that's less.
-pub fn Pace.restart(edit self, length: Int) {
+fn Pace.ease_into(edit self, length: Int) {
   claim @planned <= old @planned
   claim @planned <= max(length / 16, @limits.min)
   claim @limits == old @limits

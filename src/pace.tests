@@ -1,3 +1,7 @@
+import ./loss { Loss }
+import ./rain { Split }
+import ./textures { Texture }
+
 const limits = Limits { min: 10, first: 100, max: 150 }
 
 test "a step stops at the next event, and leaves no sliver before it" {
@@ -34,9 +38,35 @@ test "steps are held back while water moves fast, but never below the minimum" {
   expect pace.planned == planned
 }
 
-test "a restart takes a 16th of the spell or of the longest step, within the limits" {
+test "a spell is eased into with a 16th of its length or of the longest step, within the limits" {
   (first, length, planned) = each((800, 480, 30), (800, 9000, 100), (800, 1, 10), (20, 480, 20))
   var pace = Pace(Limits { min: 10, first, max: 1600 })
-  pace.restart(length)
+  pace.ease_into(length)
+  expect pace.planned == planned
+}
+
+// This loam passes 1.04 cm/h.
+test "only rain that may flood the soil, or that gives way to the sun, is eased into" {
+  (past_rain, rain, evaporation, planned) = each(
+    (0.0, 2.0, 0.0, 30),
+    (0.0, 1.0, 0.0, 1000),
+    (2.0, 2.0, 0.0, 1000),
+    (2.0, 0.0, 0.0, 1000),
+    (2.0, 0.0, 0.05, 30),
+    (2.0, 0.05, 0.05, 1000),
+    (0.0, 0.0, 0.05, 1000),
+  )
+  column = Column([Texture.loam.layer(2.0, :head(-100.0))], 1.0)
+  step = Step {
+    column,
+    surface: Split(past_rain, 0.0),
+    evaporation: Loss.zero(),
+    transpiration: Loss.zero(),
+    drainage: 0.0,
+    iterations: 2,
+  }
+
+  var pace = Pace(Limits { min: 10, first: 800, max: 1600 })
+  pace.plan_after(column, step, 1.0, Outlook { rain, evaporation, rain_lasts: 480 })
   expect pace.planned == planned
 }

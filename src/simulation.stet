@@ -3,7 +3,7 @@ import ./column { Column }
 import ./flow { Bottom, DryHead }
 import ./ledger { Ledger, Total }
 import ./loss { Loss }
-import ./pace { Pace }
+import ./pace { Outlook, Pace }
 import ./picard { Convergence, Forcing }
 import ./roots { Roots }
 import ./schedule { Schedule }
@@ -22,6 +22,28 @@ pub data Setup {
   steps: pace.Limits,
   convergence: Convergence,
   balance_tolerance: Positive,  // in cm
+}
+
+// What a step of this length has to meet, if it starts at this time.
+fn Setup.forcing_at(self, time: Time, length: Span) -> Forcing {
+  Forcing {
+    rain: @rainfall.spell_at(time).rate,
+    evaporation: @evaporation.spell_at(time).rate,
+    dry_head: @dry_head,
+    transpiration: @transpiration.spell_at(time).rate,
+    roots: @roots,
+    bottom: @bottom,
+    hours: ticks.hours(length),
+  }
+}
+
+fn Setup.outlook_at(self, time: Time) -> Outlook {
+  rain = @rainfall.spell_at(time)
+  Outlook {
+    rain: rain.rate,
+    evaporation: @evaporation.spell_at(time).rate,
+    rain_lasts: (rain.until else ticks.latest) - time,
+  }
 }
 
 // All that the results are drawn from.
@@ -201,33 +223,11 @@ pub fn Simulation.attempt(edit self, pause: Time) -> Attempt {
   }
 
   length = @next_length(pause)
-  rain = @setup.rainfall.spell_at(@state.time).rate
-  forcing = Forcing {
-    rain,
-    evaporation: @setup.evaporation.spell_at(@state.time).rate,
-    dry_head: @setup.dry_head,
-    transpiration: @setup.transpiration.spell_at(@state.time).rate,
-    roots: @setup.roots,
-    bottom: @setup.bottom,
-    hours: ticks.hours(length),
-  }
-
+  forcing = @setup.forcing_at(@state.time, length)
   match take picard.solve(@state.column, forcing, @setup.convergence) {
     :settled(step) => {
-      @pace.grow(step.iterations)
       @state.time += length
-
-      // A change of rain can add its whole size to the next step's turnover.
-      turnover = step.column.moved_since(@state.column) / forcing.hours
-      coming = @setup.rainfall.spell_at(@state.time)
-      @pace.keep_up_with(turnover + (coming.rate - rain).abs())
-
-      may_flood = coming.rate > rain and step.column.holds_back(coming.rate)
-      starts_to_dry = coming.rate < min(rain, @setup.evaporation.spell_at(@state.time).rate)
-      if may_flood or starts_to_dry {
-        @pace.restart((coming.until else ticks.latest) - @state.time)
-      }
-
+      @pace.plan_after(@state.column, step, forcing.hours, @setup.outlook_at(@state.time))
       @state.ledger.record(
         step.surface, step.drainage, step.evaporation, step.transpiration, forcing.hours,
       )
