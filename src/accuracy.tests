@@ -2,14 +2,16 @@
 import ./column { Layer }
 import ./model { conductivity_of, content_of }
 import ./schedule { Schedule }
-import ./setups { default_setup, finished, hour, minute, setup_of, storm }
+import ./setups { default_setup, finished, hour, minute, setup_of }
 import ./simulation { Simulation, Tally }
 import ./soil { Soil }
-import ./textures { Texture, is_close }
+import ./textures { Texture }
+import ./tolerance { is_close }
+import ./weather { steady }
 
 test "saturated layers under a flood pass what Darcy's law says" {
   layers = [Texture.loam.layer(7.0, :head(0.0)), Texture.silt.layer(3.3, :head(0.0))]
-  run = finished(setup_of(layers, storm(50.0, hour), each(:head(0.0), :seepage_face), hour))
+  run = finished(setup_of(layers, steady(50.0, hour), each(:head(0.0), :seepage_face), hour))
   flow = 10.3 / (7.0 / 1.04 + 3.3 / 0.25)
   expect run.status == :complete
   expect is_close(run.state.ledger.drainage, flow, 1e-6)
@@ -21,7 +23,7 @@ test "a closed column takes just what fills it" {
     Texture.sand.layer(5.0, :water_content(0.1)),
     Texture.loam.layer(5.0, :water_content(0.2)),
   ]
-  run = finished(setup_of(layers, storm(3.0, 5 * hour), :no_flow, 5 * hour))
+  run = finished(setup_of(layers, steady(3.0, 5 * hour), :no_flow, 5 * hour))
   room = 5.0 * (0.43 - 0.1) + 5.0 * (0.43 - 0.2)
   expect run.status == :complete and run.state.ledger.drainage == 0.0
   expect is_close(run.state.ledger.runoff, 15.0 - room, 1e-6)
@@ -62,7 +64,7 @@ test "steady rain on two layers gives the profile of Darcy's law" {
     Texture.loam.layer(10.0, :water_table(20.0)),
     Texture.sandy_loam.layer(10.0, :water_table(20.0)),
   ]
-  run = finished(setup_of(layers, storm(0.1, 48 * hour), :head(0.0), 48 * hour, cell_size: 0.5))
+  run = finished(setup_of(layers, steady(0.1, 48 * hour), :head(0.0), 48 * hour, cell_size: 0.5))
   expect run.status == :complete
   for index, cell in run.state.column.cells {
     head = steady_head(layers[0].soil, layers[1].soil, 0.1, 20.0 - cell.depth)
@@ -109,7 +111,7 @@ test "a flood passes through any buried band within 5% of Darcy's law, on the de
     band.sealed_layer(F64(thickness) / 10.0, :head(-10.0), F64(cut)),
     below.layer(2.0, :head(-20.0)),
   ]
-  var setup = default_setup(layers, storm(1000.0, 4000 * hour), :head(-20.0), 4000 * hour)
+  var setup = default_setup(layers, steady(1000.0, 4000 * hour), :head(-20.0), 4000 * hour)
   setup.steps.max = 100 * hour
   var run = Simulation(setup), tally = Tally {}
   run.run_until(3000 * hour, edit tally)
@@ -138,7 +140,7 @@ fn sorptivity_of(soil: Soil, initial_head: F64) -> F64 {
 test "a flood soaks into dry soil as Philip's series says" {
   soil = each(Texture.sandy_loam, :loam, :silt_loam).soil()
   layer = Layer { thickness: 3.0, soil, initial: :head(-1000.0) }
-  run = finished(setup_of([layer], storm(1e4, minute), :no_flow, minute, cell_size: 0.02))
+  run = finished(setup_of([layer], steady(1e4, minute), :no_flow, minute, cell_size: 0.02))
 
   // The second term's factor is between 1/3 and 2/3, and the term is small this early.
   hours = 1.0 / 60.0
@@ -176,7 +178,7 @@ fn explicit_profile(soil: Soil, initial_head: F64, rain: F64, cell_size: F64) ->
 
 test "a shower's wetting front matches a plain explicit solver's" {
   layer = Texture.loam.layer(6.0, :head(-200.0))
-  var setup = setup_of([layer], storm(0.8, 30 * minute), :free_drainage, hour, cell_size: 0.25)
+  var setup = setup_of([layer], steady(0.8, 30 * minute), :free_drainage, hour, cell_size: 0.25)
   setup.steps.max = minute / 4
   run = finished(setup)
   expected =

@@ -1,4 +1,5 @@
-import ./textures { Texture, is_close }
+import ./textures { Texture }
+import ./tolerance { is_close }
 
 test "the column holds the water that it was given" {
   layers = [

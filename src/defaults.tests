@@ -8,11 +8,12 @@ import ./pace
 import ./picard { Convergence }
 import ./roots { Roots }
 import ./schedule { Period, Schedule }
-import ./setups { default_setup, finished, hour, is_accurate, minute, second, storm }
-import ./setups { showers, steady }
+import ./setups { default_setup, finished, hour, minute, second }
 import ./simulation { Setup, Simulation, Tally }
-import ./textures { Texture, is_close }
+import ./textures { Texture }
 import ./ticks { Time }
+import ./tolerance { is_accurate, is_close }
+import ./weather { repeated, schedule_of, steady }
 
 fn expect_near(ledger: Ledger, infiltration: F64, drainage: F64) {
   expect is_accurate(ledger.infiltration, infiltration)
@@ -30,7 +31,7 @@ fn sealed_silt_loam() -> Setup {
     Texture.silt_loam.sealed_layer(0.5, :head(-1000.0), 100.0),
     Texture.silt_loam.layer(20.0, :head(-1000.0)),
   ]
-  default_setup(layers, storm(3.0, 2 * hour), :free_drainage, 2 * hour)
+  default_setup(layers, steady(3.0, 2 * hour), :free_drainage, 2 * hour)
 }
 
 test "a surface seal sheds most of a storm" { expect_totals(sealed_silt_loam(), 0.228, 0.0) }
@@ -47,7 +48,7 @@ test "a crust sheds most of a storm" {
     Texture.silty_clay.layer(thickness, :head(-300.0)),
     Texture.sandy_loam.layer(20.0, :head(-300.0)),
   ]
-  setup = default_setup(layers, storm(3.0, 2 * hour), :free_drainage, 2 * hour)
+  setup = default_setup(layers, steady(3.0, 2 * hour), :free_drainage, 2 * hour)
   expect_totals(setup, infiltration, 0.0)
 }
 
@@ -57,7 +58,7 @@ test "halving the cell size and the longest step closes in on a 1 mm crust's ans
     Texture.sandy_loam.layer(20.0, :head(-300.0)),
   ]
   [coarse, finer, finest] = [1, 2, 4].map(parts => {
-    var setup = default_setup(layers, storm(3.0, 2 * hour), :free_drainage, 2 * hour)
+    var setup = default_setup(layers, steady(3.0, 2 * hour), :free_drainage, 2 * hour)
     setup.column = Column(layers, 0.5 / F64(parts))
     setup.steps.max = minute / parts
     finished(setup).state.ledger.infiltration
@@ -73,7 +74,7 @@ test "a buried lens holds back the water above it" {
     Texture.silty_clay.layer(0.3, :head(-300.0)),
     Texture.sandy_loam.layer(20.0, :head(-300.0)),
   ]
-  expect_totals(default_setup(layers, storm(3.0, 6 * hour), :free_drainage, 6 * hour), 3.83, 0.0)
+  expect_totals(default_setup(layers, steady(3.0, 6 * hour), :free_drainage, 6 * hour), 3.83, 0.0)
 }
 
 test "a thin, buried band of clay passes no more than it should, long after it first drains" {
@@ -89,13 +90,13 @@ test "a thin, buried band of clay passes no more than it should, long after it f
   ]
   (layers, hours, infiltration, drainage) =
     each((under_clay_loam, 48, 2.530, 2.221), (under_sandy_clay_loam, 96, 4.29, 4.04))
-  setup = default_setup(layers, storm(1.0, hours * hour), :free_drainage, hours * hour)
+  setup = default_setup(layers, steady(1.0, hours * hour), :free_drainage, hours * hour)
   expect_totals(setup, infiltration, drainage)
 }
 
 test "clay at wilting point takes in a storm slowly" {
   layers = [Texture.sandy_clay.layer(20.0, :head(-15000.0))]
-  expect_totals(default_setup(layers, storm(3.0, hour), :free_drainage, hour), 0.406, 0.0)
+  expect_totals(default_setup(layers, steady(3.0, hour), :free_drainage, hour), 0.406, 0.0)
 }
 
 test "soil at wilting point draws water up from a water table" {
@@ -108,13 +109,13 @@ test "saturated soil drains through a seal at its base" {
     Texture.silt_loam.layer(20.0, :head(0.0)),
     Texture.silt_loam.sealed_layer(0.5, :head(0.0), 100.0),
   ]
-  setup = default_setup(layers, storm(3.0, 2 * hour), :seepage_face, 2 * hour)
+  setup = default_setup(layers, steady(3.0, 2 * hour), :seepage_face, 2 * hour)
   expect_totals(setup, 0.2636, 0.2636)
 }
 
 test "a cloudburst reaches the bottom of sand on time" {
   layers = [Texture.sand.layer(12.0, :head(-30.0))]
-  setup = default_setup(layers, storm(20.0, hour), :free_drainage, 12 * minute)
+  setup = default_setup(layers, steady(20.0, hour), :free_drainage, 12 * minute)
   right = model.totals_of(layers, 20.0, :free_drainage, 0.2)
   expect_totals(setup, right.infiltration, right.drainage)
 }
@@ -164,7 +165,8 @@ test "one-minute showers on dry clay shed their runoff" {
   set_time_limit(120s)
   (texture, interval, sun, infiltration, evaporation) =
     each((Texture.clay, 3 * hour, 0.02, 1.387, 1.234), (Texture.sandy_clay, hour, 0.06, 4.27, 3.81))
-  rainfall = showers(2.4, minute, interval, 120 * hour)
+  rainfall =
+    repeated(Period { from: interval, to: interval + minute, rate: 2.4 }, interval, 120 * hour)
   var setup =
     default_setup([texture.layer(20.0, :head(-15000.0))], rainfall, :free_drainage, 120 * hour)
   setup.evaporation = steady(sun, 120 * hour)
@@ -318,9 +320,9 @@ fn expect_to_follow_model(
   duration = time_of(spells.sum(spell => spell.hours))
   setup = Setup {
     ..default_setup(layers, rainfall_of(spells), bottom, duration, cover.roots),
-    evaporation: schedule_of(spells, spell => spell.evaporation),
+    evaporation: rates_of(spells, spell => spell.evaporation),
     dry_head: cover.dry_head,
-    transpiration: schedule_of(spells, spell => spell.transpiration),
+    transpiration: rates_of(spells, spell => spell.transpiration),
   }
 
   var run = Simulation(setup), tally = Tally {}
@@ -340,18 +342,18 @@ fn expect_to_follow_model(
 }
 
 // A spell with a rate of 0 is a gap between the periods, as it is in a scenario.
-fn schedule_of(spells: [Spell], rate_of: fn(Spell) -> F64) -> Schedule {
-  var rates = Schedule.empty(), start = 0.0
+fn rates_of(spells: [Spell], rate_of: fn(Spell) -> F64) -> Schedule {
+  var periods = List<Period>(), start = 0.0
   for spell in spells {
     period = Period { from: time_of(start), to: time_of(start + spell.hours), rate: rate_of(spell) }
-    if period.rate > 0.0 { expect rates.add(period) }
+    if period.rate > 0.0 { periods.push(period) }
     start += spell.hours
   }
 
-  rates
+  schedule_of(periods)
 }
 
-fn rainfall_of(spells: [Spell]) -> Schedule { schedule_of(spells, spell => spell.rain) }
+fn rainfall_of(spells: [Spell]) -> Schedule { rates_of(spells, spell => spell.rain) }
 
 // All that has fallen after this many hours, in cm.
 fn rain_by(hours: F64, spells: [Spell]) -> F64 {
@@ -518,7 +520,7 @@ test "a column under any crust follows the fine-grained model through its first 
     each(Texture.all).layer(each(0.4, 1.0, 2.0), :head(-1000.0)),
     Texture.loam.layer(40.0, :head(-1000.0)),
   ]
-  var run = Simulation(default_setup(layers, storm(3.0, 500 * hour), :free_drainage, 500 * hour))
+  var run = Simulation(default_setup(layers, steady(3.0, 500 * hour), :free_drainage, 500 * hour))
   var tally = Tally {}
   while run.state.ledger.drainage < 1.0 {
     expect run.status == :running
@@ -533,7 +535,7 @@ test "a column under any crust follows the fine-grained model through its first 
 // `hours` of rain, the infiltration has to be within `share`, and the drainage no further off.
 fn expect_drainage_to_recover(layers: Layers, hours: Int, share: F64) {
   spells = List.filled(hours / 4, Spell { rain: 3.0, hours: 4.0 })
-  setup = default_setup(layers, storm(3.0, hours * hour), :free_drainage, hours * hour)
+  setup = default_setup(layers, steady(3.0, hours * hour), :free_drainage, hours * hour)
   var run = Simulation(setup), tally = Tally {}
   for right in model.history_of(layers, spells, :free_drainage, Detail { widest: 0.2, steps: 30 }) {
     run.run_until(time_of(right.hours), edit tally)
@@ -584,7 +586,7 @@ test "the totals at every minute of a downpour are those of much shorter steps" 
 ) {
   layers = [texture.layer(10.0, :head(wetness.head))]
   expect_like_shorter_steps(
-    default_setup(layers, storm(20.0, 20 * minute), base.bottom, 30 * minute)
+    default_setup(layers, steady(20.0, 20 * minute), base.bottom, 30 * minute)
   )
 }
 

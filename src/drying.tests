@@ -4,9 +4,11 @@ import ./flow { Bottom }
 import ./ledger { Ledger }
 import ./roots { Roots }
 import ./schedule { Period, Schedule }
-import ./setups { default_setup, finished, hour, is_accurate, steady, storm }
+import ./setups { default_setup, finished, hour }
 import ./simulation { Setup, Simulation, Tally }
-import ./textures { Texture, is_close }
+import ./textures { Texture }
+import ./tolerance { is_accurate, is_close }
+import ./weather { repeated, schedule_of, steady }
 
 fn rainless(layers: Layers, bottom: Bottom, hours: Int, roots: Roots? = none) -> Setup {
   default_setup(layers, Schedule.empty(), bottom, hours * hour, roots)
@@ -49,7 +51,7 @@ test "a water table feeds a steady evaporation" {
 test "flooded soil evaporates all that it could, and that rain counts as having soaked in" {
   layers = [Texture.silt_loam.layer(20.0, :head(0.0))]
   setup =
-    default_setup(layers, storm(1.0, 10 * hour), :seepage_face, 10 * hour, Roots { depth: 20.0 })
+    default_setup(layers, steady(1.0, 10 * hour), :seepage_face, 10 * hour, Roots { depth: 20.0 })
   totals = totals_of(transpiring(in_sun(setup, 0.05), 0.04))
   expect totals.transpiration.actual == 0.0 and is_close(totals.transpiration.potential, 0.4, 1e-9)
   expect is_close(totals.infiltration, 5.0, 1e-6) and is_close(totals.runoff, 5.0, 1e-6)
@@ -70,7 +72,7 @@ test "soil that's drier than the dry head neither evaporates nor draws water fro
 test "drizzle on a dry surface all evaporates, and heavier rain leaves the rest in the soil" {
   (rain, evaporation) = each((0.01, 0.01), (0.04, 0.03))
   layers = [each(Texture.all).layer(5.0, :head(-100_000.0))]
-  totals = totals_of(in_sun(default_setup(layers, storm(rain, hour), :no_flow, hour), 0.03))
+  totals = totals_of(in_sun(default_setup(layers, steady(rain, hour), :no_flow, hour), 0.03))
   expect is_close(totals.infiltration, rain, 1e-9) and totals.runoff == 0.0
   expect is_close(totals.evaporation.actual, evaporation, 1e-4)
 }
@@ -92,33 +94,18 @@ test "roots dry a closed column to their last stress head, and no further" {
   expect run.state.column.moisture.all(moisture => is_close(moisture.head, -16000.0, 0.001))
 }
 
-// From 6 to 18 h of each day.
-fn by_day(rate: F64, days: Int) -> Schedule {
-  var rates = Schedule.empty()
-  for day in 0..days {
-    expect rates.add(Period { from: (24 * day + 6) * hour, to: (24 * day + 18) * hour, rate })
-  }
-
-  rates
-}
-
-fn only(period: Period) -> Schedule {
-  var rates = Schedule.empty()
-  expect rates.add(period)
-  rates
-}
-
 test "a crop on two layers gets through ten days and a storm" {
   set_time_limit(120s)
   layers = [
     Texture.sandy_loam.layer(15.0, :head(-100.0)),
     Texture.clay_loam.layer(35.0, :head(-100.0)),
   ]
-  rainfall = only(Period { from: 130 * hour, to: 132 * hour, rate: 4.0 })
+  rainfall = schedule_of([Period { from: 130 * hour, to: 132 * hour, rate: 4.0 }])
+  daytime = Period { from: 6 * hour, to: 18 * hour, rate: 0.02 }
   totals = totals_of(Setup {
     ..default_setup(layers, rainfall, :free_drainage, 240 * hour),
-    evaporation: by_day(0.02, 10),
-    transpiration: by_day(0.05, 10),
+    evaporation: repeated(daytime, 24 * hour, 240 * hour),
+    transpiration: repeated(Period { ..daytime, rate: 0.05 }, 24 * hour, 240 * hour),
     roots: Roots { depth: 32.3, shape: :tapered },
   })
 
@@ -146,8 +133,8 @@ test "no water leaves soil that's below the roots, too wet or too dry" {
 test "no step skips a period of either loss, however short" {
   totals = totals_of(Setup {
     ..rainless([Texture.loam.layer(10.0, :head(-50.0))], :no_flow, 2),
-    evaporation: only(Period { from: hour + 7, to: hour + 3607, rate: 1.0 }),
-    transpiration: only(Period { from: hour + 907, to: hour + 8107, rate: 1.0 }),
+    evaporation: schedule_of([Period { from: hour + 7, to: hour + 3607, rate: 1.0 }]),
+    transpiration: schedule_of([Period { from: hour + 907, to: hour + 8107, rate: 1.0 }]),
     roots: Roots { depth: 10.0 },
   })
 

@@ -1,5 +1,6 @@
 import ./potential { Potential }
-import ./textures { Texture, is_close }
+import ./textures { Texture }
+import ./tolerance { is_close }
 
 fn cell_of(texture: Texture, thickness: F64) -> Cell {
   soil = texture.soil()

@@ -1,5 +1,6 @@
 import ./column { Column }
-import ./textures { Texture, is_close }
+import ./textures { Texture }
+import ./tolerance { is_close }
 
 type Hundredths = Int where 1 <= it <= 500
 

@@ -3,10 +3,12 @@ import ./column { Column, Layer }
 import ./flow { Bottom }
 import ./roots { Roots, Shape }
 import ./schedule { Period, Schedule }
-import ./setups { default_setup, finished, hour, minute, setup_of, showers, steady, storm }
+import ./setups { default_setup, finished, hour, minute, setup_of }
 import ./simulation { Simulation, Tally }
 import ./soil { Soil }
-import ./textures { Texture, is_close }
+import ./textures { Texture }
+import ./tolerance { is_close }
+import ./weather { repeated, schedule_of, steady }
 
 test "water rises into clay from a water table" {
   layers = [Texture.clay.layer(30.0, :water_table(20.0))]
@@ -42,7 +44,7 @@ test "the last of a perched water table sinks into clay without a struggle" {
     Texture.sandy_loam.layer(5.0, :head(-15000.0)),
     Texture.clay.layer(50.0, :head(-15000.0)),
   ]
-  var setup = default_setup(layers, storm(10.0, 30 * minute), :free_drainage, hour)
+  var setup = default_setup(layers, steady(10.0, 30 * minute), :free_drainage, hour)
   setup.column = Column(layers, 0.25)
   var run = Simulation(setup), tally = Tally {}
   for minutes in 1..=60 { run.run_until(minutes * minute, edit tally) }
@@ -56,13 +58,14 @@ test "a soil with a sharper cusp than any clay's drains" {
     Layer { thickness: 1.0, soil: upper, initial: :head(0.0) },
     Layer { thickness: 5.0, soil: lower, initial: :head(-100.0) },
   ]
-  expect finished(default_setup(layers, storm(3.0, hour), :head(-1000.0), hour)).status == :complete
+  expect finished(default_setup(layers, steady(3.0, hour), :head(-1000.0), hour)).status
+    == :complete
 }
 
 test "soil that's within rounding of its residual water content wets up" {
   soil = Soil { ..Texture.sand.soil(), alpha: 0.5, n: 8.0 }
   layers = [Layer { thickness: 2.0, soil, initial: :head(-15000.0) }]
-  var run = Simulation(default_setup(layers, storm(3.0, hour), :free_drainage, hour))
+  var run = Simulation(default_setup(layers, steady(3.0, hour), :free_drainage, hour))
   for _ in 0..1000 {
     if run.status == :running { _ = run.attempt(hour) }
   }
@@ -71,11 +74,7 @@ test "soil that's within rounding of its residual water content wets up" {
 }
 
 test "daily rain that all but saturates the soil leaks too little to stop a run of years" {
-  var rainfall = Schedule.empty()
-  for day in 0..3 {
-    expect rainfall.add(Period { from: 24 * day * hour, to: (24 * day + 20) * hour, rate: 1.0 })
-  }
-
+  rainfall = repeated(Period { from: 0, to: 20 * hour, rate: 1.0 }, 24 * hour, 72 * hour)
   var setup =
     default_setup([Texture.loam.layer(50.0, :head(-1000.0))], rainfall, :head(0.0), 72 * hour)
   setup.steps.max = 5 * minute
@@ -112,7 +111,7 @@ test "any two textures get through a storm and drain after it" (
   }
 
   layers = [upper.layer(6.0, :head(start.head)), lower.layer(6.0, :head(start.head))]
-  run = finished(setup_of(layers, storm(rain, 2 * hour), base.bottom, 4 * hour))
+  run = finished(setup_of(layers, steady(rain, 2 * hour), base.bottom, 4 * hour))
   ledger = run.state.ledger
   expect run.status == :complete
   expect is_close(ledger.infiltration + ledger.runoff, 2.0 * rain, 1e-9)
@@ -132,8 +131,7 @@ test "any two textures get through a month's drought and a cloudburst, even in l
   shape: Shape?,
 ) {
   layers = [upper.layer(6.0, :head(start.head)), lower.layer(20.0, :head(start.head))]
-  var rainfall = Schedule.empty()
-  expect rainfall.add(Period { from: 720 * hour, to: 721 * hour, rate: 10.0 })
+  rainfall = schedule_of([Period { from: 720 * hour, to: 721 * hour, rate: 10.0 }])
   plants = shape.map(it => Roots { depth: 15.2, shape: it })
   var setup = default_setup(layers, rainfall, base.bottom, 744 * hour, plants)
   setup.evaporation = steady(0.02, 744 * hour)
@@ -154,7 +152,8 @@ test "roots that are slowly freed from waterlogging leak too little to stop a ru
 
 test "clay that's all but saturated by showers keeps its balance in the sun between them" {
   layers = [Texture.clay.layer(3.0, :head(-100.0))]
-  var setup = default_setup(layers, showers(4.0, minute, 2 * minute, hour), :free_drainage, hour)
+  showers = repeated(Period { from: 2 * minute, to: 3 * minute, rate: 4.0 }, 2 * minute, hour)
+  var setup = default_setup(layers, showers, :free_drainage, hour)
   setup.evaporation = steady(0.03, hour)
   expect finished(setup).status == :complete
 }

@@ -1,4 +1,5 @@
-import ./textures { Texture, is_close }
+import ./textures { Texture }
+import ./tolerance { is_close }
 
 fn settled(start: Column, rain: Rate, bottom: Bottom, hours: F64) -> Step {
   :settled(step) = solve(start, Forcing { rain, bottom, hours }, Convergence {})

@@ -1,4 +1,5 @@
-import ./textures { Texture, is_close }
+import ./textures { Texture }
+import ./tolerance { is_close }
 
 // The integral of the conductivity, from this head to one of twice the suction.
 fn summed(soil: Soil, head: F64) -> F64 {

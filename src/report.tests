@@ -3,9 +3,10 @@ import ./ledger { Ledger }
 import ./loss { Loss }
 import ./pace
 import ./rain { Split }
-import ./setups { hour, minute, setup_of, storm }
+import ./setups { hour, minute, setup_of }
 import ./simulation { Setup }
 import ./textures { Texture }
+import ./weather { steady }
 
 test number {
   0.1 + 0.2, 10  => "0.3"
@@ -39,7 +40,7 @@ test "the losses come last, each after its potential" {
 fn flooded() -> Setup {
   setup_of(
     [Texture.loam.sealed_layer(10.0, :head(0.0), 1.04)],
-    storm(3.0, hour),
+    steady(3.0, hour),
     :free_drainage,
     hour,
   )

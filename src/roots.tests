@@ -1,4 +1,5 @@
-import ./textures { Texture, is_close }
+import ./textures { Texture }
+import ./tolerance { is_close }
 
 test "Feddes' factor is a straight line between the stress heads, and 0 outside them" {
   (head, factor) = each(

@@ -1,4 +1,5 @@
-import ./textures { Texture, is_close }
+import ./textures { Texture }
+import ./tolerance { is_close }
 
 fn loams(thicknesses: [F64]) -> Layers {
   thicknesses.map(thickness => Texture.loam.layer(thickness, :head(-5.0)))

@@ -6,38 +6,13 @@ import ./pace
 import ./picard { Convergence }
 import ./roots { Roots }
 import ./scenario
-import ./schedule { Period, Rate, Schedule }
+import ./schedule { Schedule }
 import ./simulation { Setup, Simulation, Tally }
 import ./ticks { Span }
 
 pub const second = 1_000_000
 pub const minute = 60 * second
 pub const hour = 60 * minute
-
-// One rate from the start.
-pub fn steady(rate: Rate, length: Span) -> Schedule {
-  var rates = Schedule.empty()
-  expect rates.add(Period { from: 0, to: length, rate })
-  rates
-}
-
-// Rain from the start.
-pub fn storm(rate: Rate, length: Span) -> Schedule { steady(rate, length) }
-
-// A shower of this length starts at each multiple of `interval`, from the first until `end`.
-pub fn showers(rate: Rate, length: Span, interval: Span, end: Span) -> Schedule {
-  var rates = Schedule.empty()
-  for count in 1..end.ceil_div(interval) {
-    expect rates.add(Period { from: count * interval, to: count * interval + length, rate })
-  }
-
-  rates
-}
-
-// Whether a total is within the allowance of rule 7 in NOTES.md.
-pub fn is_accurate(total: F64, right: F64) -> Bool {
-  (total - right).abs() <= 0.05 * right.abs() + 0.02
-}
 
 pub fn setup_of(
   layers: Layers,
@@ -67,6 +42,9 @@ pub fn default_setup(
 ) -> Setup {
   var rest = `"rain": [], "bottom": "no_flow", "duration_h": 1, "balance_tolerance_cm": 0.001,`
     + `"flows_every_h": 1, "profiles_every_h": 1`
+
+  // The roots' cells are only split if something may transpire. So the file has a made-up period,
+  // which is dropped below for the test to give its own.
   if roots is some(given) {
     rest.add(`, "transpiration": [{"from_h": 0, "to_h": 1, "cm_per_h": 1}], "roots": `)
     rest.add(json.encode(given))

@@ -1,9 +1,11 @@
 import ./schedule { Period }
-import ./setups { finished, hour, minute, second, setup_of, storm }
-import ./textures { Texture, is_close }
+import ./setups { finished, hour, minute, second, setup_of }
+import ./textures { Texture }
+import ./tolerance { is_close }
+import ./weather { schedule_of, steady }
 
 fn cloudburst() -> Setup {
-  setup_of([Texture.loam.layer(20.0, :head(-300.0))], storm(6.0, hour), :free_drainage, 2 * hour)
+  setup_of([Texture.loam.layer(20.0, :head(-300.0))], steady(6.0, hour), :free_drainage, 2 * hour)
 }
 
 fn with_first_step(setup: Setup, first: Span, min: Span) -> Setup {
@@ -25,9 +27,10 @@ test "a storm's rain is all accounted for" {
 }
 
 test "no step skips a shower, however short" {
-  var rainfall = Schedule.empty()
-  expect rainfall.add(Period { from: hour + 7, to: hour + 8, rate: 9e5 })
-  expect rainfall.add(Period { from: 90 * minute, to: 9 * hour, rate: 0.5 })
+  rainfall = schedule_of([
+    Period { from: hour + 7, to: hour + 8, rate: 9e5 },
+    Period { from: 90 * minute, to: 9 * hour, rate: 0.5 },
+  ])
   run = finished(Setup { ..cloudburst(), rainfall })
   expect run.status == :complete
   expect is_close(run.state.ledger.rain, 0.00025 + 0.25, 1e-12)

@@ -1,4 +1,5 @@
-import ./textures { Texture, is_close }
+import ./textures { Texture }
+import ./tolerance { is_close }
 
 test "the curves match van Genuchten's formulas as he wrote them" {
   soil = Soil { ..each(Texture.all).soil(), l: each(0.5, -1.0) }

@@ -21,11 +21,6 @@ pub fn Texture.soil(self) -> Soil {
   Soil { theta_r: @theta_r, theta_s: @theta_s, alpha: @alpha, n: @n, ks: @ks }
 }
 
-// Whether a value is within this share of what's expected.
-pub fn is_close(value: F64, expected: F64, share: F64) -> Bool {
-  (value - expected).abs() <= share * expected.abs()
-}
-
 pub fn Texture.layer(self, thickness: F64, initial: Initial) -> Layer {
   Layer { thickness, soil: @soil(), initial }
 }
