@@ -1,6 +1,8 @@
 // At the default settings, infiltration and drainage are within 5% plus 0.02 cm of the right
 // answer.
-import ./column { Column, Layer, Layers }
+import ./column { Column, Layers }
+import ./draws { Air, Burst, Excess, Horizon, Length, LowBase, Plants, Sealing, Stratum, Weather }
+import ./draws { Wetness }
 import ./flow { Bottom }
 import ./ledger { Ledger }
 import ./model { Cover, Detail, Point, Snapshot, Spell }
@@ -222,52 +224,6 @@ test "the model gives the losses of another solver, and those that are exact" {
   expect is_close(wilted.transpiration, 1.0188, 0.001)
 }
 
-table Thickness | cm: F64 {
-  film          | 0.1
-  crust         | 0.4
-  band          | 1.5
-  bed           | 5.0
-}
-
-table Wetness | head: F64 {
-  wilting     | -15000.0
-  dry         | -1000.0
-  moist       | -100.0
-  saturated   | 0.0
-}
-
-table Sealing | cut: F64 {
-  open        | 1.0
-  tight       | 10.0
-  sealed      | 100.0
-}
-
-table Weather | rain: F64 {
-  storm       | 3.0
-  cloudburst  | 10.0
-  shower      | 0.5
-  fine        | 0.0
-}
-
-table Length | minutes: Int {
-  long       | 120
-  short      | 15
-}
-
-table Base    | bottom: Bottom {
-  free        | :free_drainage
-  water_table | :head(0.0)
-  dry_subsoil | :head(-1000.0)
-  seeping     | :seepage_face
-  closed      | :no_flow
-}
-
-data Stratum { texture: Texture, thickness: Thickness, wetness: Wetness, sealing: Sealing }
-
-fn Stratum.layer(self) -> Layer {
-  @texture.sealed_layer(@thickness.cm, :head(@wetness.head), @sealing.cut)
-}
-
 // What the model has at this depth, along a straight line between two of a layer's nodes.
 fn point_at(profile: [Point], depth: F64) -> Point {
   index = profile.partition_point(point => point.depth <= depth)
@@ -377,7 +333,7 @@ test "any column follows the fine-grained model, in the rain and after it" (
   middle: Stratum?,
   lowest: Stratum?,
   weather: Weather,
-  base: Base,
+  base: LowBase,
   length: Length,
 ) {
   set_time_limit(120s)
@@ -392,7 +348,7 @@ test "any column follows the fine-grained model through a second storm" (
   lower: Horizon,
   first: Weather,
   second_storm: Weather,
-  base: Base,
+  base: LowBase,
   length: Length,
 ) {
   set_time_limit(120s)
@@ -405,22 +361,12 @@ test "any column follows the fine-grained model through a second storm" (
   expect_to_follow_model([top.layer(), lower.layer()], spells, base.bottom, Detail { widest: 0.2 })
 }
 
-table Depth | cm: F64 {
-  shallow   | 30.0
-  middling  | 50.0
-  deep      | 75.0
-}
-
-data Horizon { texture: Texture, depth: Depth, wetness: Wetness }
-
-fn Horizon.layer(self) -> Layer { @texture.layer(@depth.cm, :head(@wetness.head)) }
-
 test "a deep column follows the fine-grained model, in the rain and for a day after it" (
   crust: Stratum?,
   upper: Horizon,
   lower: Horizon,
   weather: Weather,
-  base: Base,
+  base: LowBase,
   is_long: Bool,
 ) {
   set_time_limit(120s)
@@ -430,19 +376,6 @@ test "a deep column follows the fine-grained model, in the rain and for a day af
   expect_to_follow_model(layers, spells, base.bottom, Detail { widest: 0.2, steps: 150 })
 }
 
-table Plants | roots: Roots? {
-  bare       | none
-  seedlings  | Roots { depth: 4.2 }
-  grass      | Roots { depth: 17.3, shape: :tapered }
-  crop       | Roots { depth: 30.0, stress_heads: [0.0, -1.0, -500.0, -16000.0] }
-}
-
-table Air | evaporation: F64 | dry_head: F64 {
-  mild    | 0.01             | -100_000.0
-  hot     | 0.05             | -100_000.0
-  humid   | 0.02             | -500.0
-}
-
 test "any column follows the fine-grained model through a dry week, a storm and two more days" (
   top: Stratum?,
   texture: Texture,
@@ -450,7 +383,7 @@ test "any column follows the fine-grained model through a dry week, a storm and 
   plants: Plants,
   air: Air,
   weather: Weather,
-  base: Base,
+  base: LowBase,
 ) {
   set_time_limit(120s)
   layers = [top?.layer(), some(texture.layer(30.0, :head(wetness.head)))].filter_map(layer => layer)
@@ -461,19 +394,6 @@ test "any column follows the fine-grained model through a dry week, a storm and 
 
   cover = Cover { dry_head: air.dry_head, roots: plants.roots }
   expect_to_follow_model(layers, spells, base.bottom, Detail {}, cover)
-}
-
-table Burst | seconds: F64 {
-  minute    | 60.0
-  squirt    | 15.0
-  squall    | 300.0
-}
-
-// How many times too heavy a shower is for dry soil to take it all, roughly.
-table Excess | factor: F64 {
-  slight     | 1.3
-  double     | 2.0
-  great      | 6.0
 }
 
 // Every shower repeats the error, so in the end the allowance's 0.02 cm is of no help. This holds a
@@ -582,7 +502,7 @@ fn expect_like_shorter_steps(setup: Setup) {
 test "the totals at every minute of a downpour are those of much shorter steps" (
   texture: Texture,
   wetness: Wetness,
-  base: Base,
+  base: LowBase,
 ) {
   layers = [texture.layer(10.0, :head(wetness.head))]
   expect_like_shorter_steps(
@@ -593,7 +513,7 @@ test "the totals at every minute of a downpour are those of much shorter steps" 
 test "a downpour after other weather has the totals of much shorter steps too" (
   stratum: Stratum,
   earlier: Weather,
-  base: Base,
+  base: LowBase,
 ) {
   spells = [Spell { rain: earlier.rain, hours: 0.25 }, Spell { rain: 20.0, hours: 0.1 }]
   expect_like_shorter_steps(

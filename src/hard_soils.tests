@@ -1,6 +1,6 @@
 // Columns on which Picard iteration is prone to stall.
 import ./column { Column, Layer }
-import ./flow { Bottom }
+import ./draws { Base, Intensity, Wetness }
 import ./roots { Roots, Shape }
 import ./schedule { Period, Schedule }
 import ./setups { default_setup, finished, hour, minute, setup_of }
@@ -82,40 +82,20 @@ test "daily rain that all but saturates the soil leaks too little to stop a run 
   expect finished(setup).status == :complete
 }
 
-table Start | head: F64 {
-  wilting   | -15000.0
-  moist     | -100.0
-  saturated | 0.0
-}
-
-type Weather = drizzle | steady | flood
-
-table Base      | bottom: Bottom {
-  free          | :free_drainage
-  closed        | :no_flow
-  seeping       | :seepage_face
-  shallow_water | :head(4.0)
-}
-
 test "any two textures get through a storm and drain after it" (
   upper: Texture,
   lower: Texture,
-  start: Start,
-  weather: Weather,
+  start: Wetness,
+  intensity: Intensity,
   base: Base,
 ) {
-  rain = upper.ks * match weather {
-    :drizzle => 0.1
-    :steady => 0.95
-    :flood => 5.0
-  }
-
+  rain = upper.ks * intensity.factor
   layers = [upper.layer(6.0, :head(start.head)), lower.layer(6.0, :head(start.head))]
   run = finished(setup_of(layers, steady(rain, 2 * hour), base.bottom, 4 * hour))
   ledger = run.state.ledger
   expect run.status == :complete
   expect is_close(ledger.infiltration + ledger.runoff, 2.0 * rain, 1e-9)
-  expect ledger.drainage >= 0.0 or base == :shallow_water
+  expect ledger.drainage >= 0.0 or base.bottom is :head(_)
   for index, cell in run.state.column.cells {
     moisture = run.state.column.moisture[index]
     expect cell.soil.theta_r < moisture.water_content <= cell.soil.theta_s
@@ -126,7 +106,7 @@ test "any two textures get through a storm and drain after it" (
 test "any two textures get through a month's drought and a cloudburst, even in long steps" (
   upper: Texture,
   lower: Texture,
-  start: Start,
+  start: Wetness,
   base: Base,
   shape: Shape?,
 ) {
