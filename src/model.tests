@@ -5,6 +5,8 @@ import ./column { Layer }
 import ./flow { Bottom }
 import ./roots { Roots }
 import ./soil { Soil }
+import ./textures { Texture }
+import ./tolerance { is_close }
 
 // What limits the losses.
 pub data Cover { dry_head: F64 = -100_000.0, roots: Roots? = none }
@@ -334,4 +336,32 @@ pub fn history_of(
 // The totals after steady rain.
 pub fn totals_of(layers: [Layer], rain: F64, bottom: Bottom, hours: F64) -> Totals {
   history_of(layers, [Spell { rain, hours }], bottom)[3].totals
+}
+
+test "the model gives the answers of another solver" {
+  crusted = [
+    Texture.silty_clay.layer(0.1, :head(-300.0)),
+    Texture.sandy_loam.layer(20.0, :head(-300.0)),
+  ]
+  expect is_close(totals_of(crusted, 3.0, :free_drainage, 2.0).infiltration, 0.615, 0.005)
+
+  dry = [Texture.clay_loam.layer(20.0, :head(-15000.0))]
+  expect is_close(totals_of(dry, 0.0, :head(0.0), 1.0).drainage, -0.904, 0.005)
+}
+
+test "the model gives the losses of another solver, and those that are exact" {
+  bare = history_of(
+    [Texture.loam.layer(30.0, :head(-30.0))],
+    [Spell { rain: 0.0, evaporation: 0.025, hours: 120.0 }],
+    :free_drainage,
+  )[3].totals
+  expect is_close(bare.evaporation, 1.81, 0.005) and is_close(bare.drainage, 1.427, 0.005)
+
+  wilted = history_of(
+    [Texture.sandy_loam.layer(10.0, :head(-50.0))],
+    [Spell { rain: 0.0, transpiration: 0.02, hours: 480.0 }],
+    :no_flow,
+    cover: Cover { roots: Roots { depth: 10.0, stress_heads: [0.0, -1.0, -500.0, -16000.0] } },
+  )[3].totals
+  expect is_close(wilted.transpiration, 1.0188, 0.001)
 }
