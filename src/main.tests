@@ -11,16 +11,30 @@ import ./textures { Texture }
 // A saturated column under a flood, whose answers are plain: it passes 1 cm/h, and sheds the rest.
 const flood: Str = embed "../test/data/flood.json"
 
+const sun = `"evaporation": [{"from_h": 0, "to_h": 2, "cm_per_h": 0.25}]`
+const thirst = `"transpiration": [{"from_h": 0, "to_h": 2, "cm_per_h": 0.125}]`
+
+// Adds fields to a scenario.
+fn with_members(scenario: Str, members: Str) -> Text {
+  scenario.replace(`"bottom"`, members + `, "bottom"`)
+}
+
+fn with_sensors(scenario: Str, depths: Str = "[0, 1.23456789012, 2]") -> Text {
+  with_members(scenario, `"sensors_cm": ` + depths)
+}
+
+// The flood's rain stops after an hour, so that the column drains for the rest of the run.
+fn with_short_rain(scenario: Str) -> Text { scenario.replace(`"to_h": 9`, `"to_h": 1`) }
+
 fn drifting() -> Text {
   loose = `"picard": {"head_cm": 1000, "water_content": 1, "conductivity": 1000}`
-  flood.replace(`"picard": {}`, loose).replace(`"to_h": 9`, `"to_h": 1`)
+  with_short_rain(flood).replace(`"picard": {}`, loose)
 }
 
 // Once the rain stops, two iterations aren't enough.
 fn unsettled() -> Text {
-  flood
+  with_short_rain(flood)
     .replace(`"picard": {}`, `"picard": {"max_iterations": 2}`)
-    .replace(`"to_h": 9`, `"to_h": 1`)
     .replace(`"first_s"`, `"min_s": 400, "first_s"`)
 }
 
@@ -42,7 +56,7 @@ fn has_final_tables() -> Bool {
   ["flows", "profiles", "sensors"].any(table => read_file("out/{table}.csv") is not none)
 }
 
-test "a complete run writes both tables and a summary" with scenarios {
+test "a complete run writes its flows, its profiles and a summary" with scenarios {
   with_tool(() => {
     summary = """
       COMPLETE: simulated 2.5 h.
@@ -92,15 +106,14 @@ test "a complete run writes both tables and a summary" with scenarios {
   })
 }
 
-fn flood_with(members: Str) -> Text { flood.replace(`"bottom"`, members + `, "bottom"`) }
-
-const sun = `"evaporation": [{"from_h": 0, "to_h": 2, "cm_per_h": 0.25}]`
-const thirst = `"transpiration": [{"from_h": 0, "to_h": 2, "cm_per_h": 0.125}]`
-
 test "a period of either loss adds both to the flows and the summary" with scenarios {
   (scenario, last_row, evaporated) = each(
-    (flood_with(sun), "2.5,7.5,3,4.5,2.5,0.8,0,0.5,0.5,0,0", "0.5"),
-    (flood_with(thirst + `, "roots": {"depth_cm": 2}`), "2.5,7.5,2.5,5,2.5,0.8,0,0,0,0.25,0", "0"),
+    (with_members(flood, sun), "2.5,7.5,3,4.5,2.5,0.8,0,0.5,0.5,0,0", "0.5"),
+    (
+      with_members(flood, thirst + `, "roots": {"depth_cm": 2}`),
+      "2.5,7.5,2.5,5,2.5,0.8,0,0,0,0.25,0",
+      "0",
+    ),
   )
   with_tool(() => {
     write_file("drying.json", scenario)
@@ -124,9 +137,9 @@ test "a period of either loss adds both to the flows and the summary" with scena
 test "with no period of either loss, the results are as they were without them" with scenarios {
   with_tool(() => {
     unused = `"evaporation": [], "transpiration": [], "dry_surface_head_cm": -1e-9,`
-      + `"roots": {"depth_cm": 2, "stress_heads_cm": [0, -1, -2, -3]}, "bottom"`
-    write_file("plain.json", flood.replace(`"to_h": 9`, `"to_h": 1`))
-    write_file("unused.json", flood.replace(`"to_h": 9`, `"to_h": 1`).replace(`"bottom"`, unused))
+      + `"roots": {"depth_cm": 2, "stress_heads_cm": [0, -1, -2, -3]}`
+    write_file("plain.json", with_short_rain(flood))
+    write_file("unused.json", with_members(with_short_rain(flood), unused))
     expect run_command("plain.json plain").exit_code == 0
     expect run_command("unused.json out").exit_code == 0
     for name in ["flows.csv", "profiles.csv", "summary.txt"] {
@@ -141,7 +154,7 @@ test "transpiration is refused without roots that fit in the column" with scenar
     (`, "roots": {"depth_cm": 2.5}`, "roots.depth_cm: can't be more than the column's depth"),
   )
   with_tool(() => {
-    write_file("bad.json", flood_with(thirst + roots))
+    write_file("bad.json", with_members(flood, thirst + roots))
     expect run_command("bad.json out")
       == CommandResult { exit_code: 2, stderr: "richards: invalid scenario: {message}\n" }
   })
@@ -150,7 +163,7 @@ test "transpiration is refused without roots that fit in the column" with scenar
 test "a rate that would overflow the totals is refused by name" with scenarios {
   (scenario, field) = each(
     (flood.replace(`"cm_per_h": 3`, `"cm_per_h": 1e308`), "rain"),
-    (flood_with(sun.replace("0.25", "1000001")), "evaporation"),
+    (with_members(flood, sun.replace("0.25", "1000001")), "evaporation"),
   )
   with_tool(() => {
     write_file("bad.json", scenario)
@@ -163,16 +176,12 @@ test "a rate that would overflow the totals is refused by name" with scenarios {
 
 test "exactly a million cm/h of all three is allowed" with scenarios {
   losses = (sun + ", " + thirst).replace("0.25", "1e6").replace("0.125", "1e6")
-  scenario = flood_with(losses + `, "roots": {"depth_cm": 2}`)
+  scenario = with_members(flood, losses + `, "roots": {"depth_cm": 2}`)
   with_tool(() => {
     write_file("most.json", scenario.replace(`"cm_per_h": 3`, `"cm_per_h": 1000000`))
     result = run_command("most.json out")
     expect result.exit_code == 0 and result.stdout.lines()[1] == "rain            2500000 cm"
   })
-}
-
-fn with_sensors(scenario: Str, depths: Str = "[0, 1.23456789012, 2]") -> Text {
-  scenario.replace(`"bottom"`, `"sensors_cm": ` + depths + `, "bottom"`)
 }
 
 test "each time in the flows has a row for each sensor, from the top down" with scenarios {
@@ -267,10 +276,9 @@ test "a bad sensor is refused by name, before anything is written" with scenario
 }
 
 test "sensors change nothing else, however the run ends" with scenarios {
-  drying =
-    flood_with(sun + ", " + thirst + `, "roots": {"depth_cm": 1}`).replace(`"to_h": 9`, `"to_h": 1`)
+  drying = with_members(with_short_rain(flood), sun + ", " + thirst + `, "roots": {"depth_cm": 1}`)
   (scenario, ending) = each(
-    (flood_with(sun), "csv"),
+    (with_members(flood, sun), "csv"),
     (drying, "csv"),
     (drifting(), "INCOMPLETE.csv"),
     (unsettled(), "INCOMPLETE.csv"),
