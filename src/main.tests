@@ -1,5 +1,5 @@
-// These tests run the real main on a simulated machine, through each way that a run can end. Those
-// in refusals.tests, sensor_table.tests, results.tests and names.tests do too, with these helpers.
+// These tests run the real main on a simulated machine, through each way that a run can end. Its
+// other tests, such as those in refusals.tests and results.tests, share the helpers at the top.
 import sim
 import server/scenarios { CommandResult, main_host, read_file, run_command, write_file }
 
