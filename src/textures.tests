@@ -1,3 +1,4 @@
+// The soils that the tests build their layers from. test/drought.sh reads this table too.
 import ./column { Initial, Layer }
 import ./soil { Soil }
 
