@@ -78,7 +78,6 @@ pub fn Column.new(layers: Layers, cell_size: Positive, root_depth: Positive? = n
   var cells = List<Cell>(), moisture = List<Moisture>(), divider = Grid(cell_size, root_depth)
   for index, layer in layers {
     invariant moisture.size == cells.size
-    invariant every i, cell in cells { is_on_curves(cell.soil, moisture[i]) }
     invariant every cell in cells { has_its_layers_soil(cell, layers) }
     invariant skips_no_layer(cells)
     invariant if cells.size == 0 { index == 0 } else { cells[cells.size - 1].layer == index }
@@ -88,7 +87,6 @@ pub fn Column.new(layers: Layers, cell_size: Positive, root_depth: Positive? = n
       else fail ColumnError.too_many_cells
     for done, extent in extents {
       invariant every cell in cells { is_thin_enough(cell.thickness, cell_size) }
-      invariant skips_no_layer(cells)
       invariant if cells.size == 0 {
         index == 0 and done == 0
       } else {

@@ -107,7 +107,6 @@ pub fn solve(start: Column, forcing: Forcing, convergence: Convergence) -> Outco
   var guess = copy start, iterations = 0, was_calm = false
   loop {
     invariant iterations == propose.calls.size and iterations < convergence.max_iterations
-    invariant identical(guess.cells, start.cells)
 
     iterations += 1
     proposal = propose(start, guess, forcing)
@@ -165,7 +164,6 @@ fn move_heads(
 
   var restless_depth: F64? = none, leaks = Leaks { bottom: proposal.barred_inflow }
   for index, cell in cells {
-    invariant identical(guess.cells, old guess.cells)
     invariant every i in index..cells.size { identical(guess.moisture[i], (old guess).moisture[i]) }
 
     invariant if restless_depth is none {

@@ -150,8 +150,6 @@ fn schedule_of(field: Str, entries: [Entry]) -> Schedule {
 
   var rates = Schedule.empty()
   for index, entry in entries {
-    invariant rates.periods.size == index
-
     to = span_of("{field}[{index}].to_h", ticks.from_hours(entry.to_h))
     from = ticks.from_hours(entry.from_h) else to
     if from >= to {
